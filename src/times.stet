@@ -1,0 +1,68 @@
+// A forecast's times give a day of the month, but no month. This module puts them in order.
+//
+// It needs no calendar. A roll only compares times, and every time that it writes is one that it
+// was given, so each month can be laid out with room for 31 days. A shorter one leaves a gap that
+// nothing falls in.
+
+const minutes_per_day = 24 * 60
+pub const minutes_per_month = 31 * minutes_per_day
+
+pub type Day = Int where 1 <= it <= 31
+type Hour = Int where 0 <= it <= 24
+type Minute = Int where 0 <= it <= 59
+
+// A time as it's written. Hour 24 is the midnight that ends the day.
+pub data Stamp { day: Day, hour: Hour, minute: Minute = 0 } where hour < 24 or minute == 0
+
+// Minutes since the beginning of the month in which the forecast starts.
+pub type Time = Int where 0 <= it <= 2 * minutes_per_month
+
+// It includes its start, but not its end.
+pub data Period { start: Time, end: Time } where start < end
+
+// A day before the forecast's first day is in the next month.
+pub fn Stamp.time(self, first_day: Day) -> Time {
+  month = if @day < first_day { minutes_per_month } else { 0 }
+  month + (@day - 1) * minutes_per_day + @hour * 60 + @minute
+}
+
+// Writes DDHH.
+pub fn Stamp.day_and_hour(self) -> Text { "{@day.zero_pad(2)}{@hour.zero_pad(2)}" }
+
+fn two_digits(text: Str, at: Int) -> Int? {
+  digits = try text.bytes.slice(at, at + 2)
+  Int(try digits.parse_digits(10))
+}
+
+// Reads DDHH, where the hour may be 24.
+fn parse_end(text: Str) -> Stamp? {
+  if text.size != 4 { return none }
+  Stamp { day: try Day.of(try two_digits(text, 0)), hour: try Hour.of(try two_digits(text, 2)) }
+}
+
+// Reads DDHH. Nothing starts at hour 24, since only a calendar could say which day that is.
+pub fn parse_start(text: Str) -> Stamp? {
+  stamp = try parse_end(text)
+  if stamp.hour == 24 { none } else { stamp }
+}
+
+// Reads DDHHMM.
+pub fn parse_with_minutes(text: Str) -> Stamp? {
+  if text.size != 6 { return none }
+  stamp = try parse_start(text.first_bytes(4))
+  Stamp { ..stamp, minute: try Minute.of(try two_digits(text, 4)) }
+}
+
+// Reads DDHH/DDHH.
+pub fn parse_period(text: Str) -> (Stamp, Stamp)? {
+  (start, end) = text.cut('/')
+  (try parse_start(start), try parse_end(try end))
+}
+
+pub fn Period.has(self, time: Time) -> Bool { @start <= time < @end }
+
+pub fn Period.covers(self, inner: Period) -> Bool {
+  // 3024 and 0100 are the same midnight if the month has 30 days, and likewise for 28 and 29.
+  may_end_month = @end % minutes_per_day == 0 and @end >= 28 * minutes_per_day
+  @has(inner.start) and (inner.end <= @end or (may_end_month and inner.end == minutes_per_month))
+}
