@@ -1,0 +1,43 @@
+const fair = Conditions { wind: "24010KT", visibility: "9999", weather: "NSW", cloud: "SCT030" }
+const foggy = Conditions { wind: "00000KT", visibility: "0200", weather: "FG", cloud: "VV001" }
+const gale = Elements { wind: "30035KT" }
+const breeze = Elements { wind: "18012KT" }
+const storm = Elements { visibility: "2000", weather: "TSRA" }
+
+fn span(start: Time, end: Time) -> Period { Period { start, end } }
+
+fn roll(changes: [Change], start: Time) -> Forecast {
+  Forecast.new(span(0, 24), fair, changes).rolled(start)
+}
+
+test "a replacement is folded in from its own time on" {
+  change = Change.replacement(6, foggy)
+  expect roll([change], 5) == Forecast.new(span(5, 24), fair, [change])
+  expect roll([change], 6) == Forecast.new(span(6, 24), foggy, [])
+}
+
+test "a gradual change is kept until it's complete" {
+  change = Change.gradual(span(6, 9), gale)
+  expect roll([change], 6) == Forecast.new(span(6, 24), fair, [change])
+  expect roll([change], 8) == Forecast.new(span(8, 24), fair, [:gradual(span(8, 9), gale)])
+  expect roll([change], 9) == Forecast.new(span(9, 24), Conditions { ..fair, wind: "30035KT" }, [])
+}
+
+test "a spell is clipped and then dropped, and never prevails" {
+  change = Change.spell(span(6, 9), "TEMPO", storm)
+  expect roll([change], 8) == Forecast.new(span(8, 24), fair, [:spell(span(8, 9), "TEMPO", storm)])
+  expect roll([change], 9) == Forecast.new(span(9, 24), fair, [])
+}
+
+test "changes take effect by their times, and not as they're listed" {
+  expect roll([:gradual(span(8, 10), gale), :replacement(6, foggy)], 12).opening
+    == Conditions { ..foggy, wind: "30035KT" }
+  expect roll([:gradual(span(2, 10), gale), :gradual(span(4, 6), breeze)], 12).opening.wind
+    == "30035KT"
+}
+
+test "ties" {
+  expect roll([:replacement(6, foggy), :gradual(span(4, 6), gale)], 6).opening == foggy
+  expect roll([:gradual(span(5, 6), gale), :gradual(span(4, 6), breeze)], 6).opening.wind
+    == "18012KT"
+}
