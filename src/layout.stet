@@ -1,0 +1,112 @@
+// Splits a draft into coded words and remarks, and puts it together again with some words changed.
+// Whatever isn't changed comes back byte for byte.
+import ./codes
+
+const blank = ascii_set(" \t")
+const line_break = ascii_set("\r\n")
+const word_break = ascii_set(" \t=")
+const byte_order_mark = "\u{feff}"
+
+// The sign that may end a forecast. It's a word of its own, though it touches the one before.
+pub const end_sign = "="
+
+// `gap` is the space between this word and the one before it on its line.
+pub data Word { text: Text, gap: Text, line_number: Int }
+
+// A range of positions in a layout's words.
+pub data Span { from: Size, to: Size } where from <= to
+
+// `tail` is all that follows the words, which may be spaces and then a remark.
+data Line { indent: Text, words: Span, tail: Text, ending: Text }
+
+pub type Layout { mark: Text, lines: List<Line>, pub readonly words: List<Word> }
+
+// The new text of each of a layout's words. An empty one is removed.
+pub type Wording { texts: List<Text> }
+
+fn starts_remark(word: Str) -> Bool { word == "RMK" or word.starts_with("#") }
+
+// Returns the word that `text` begins with. A visibility such as 1 1/2SM is one word.
+fn first_word(text: Str) -> Str {
+  if text.starts_with(end_sign) { return end_sign }
+  from = if codes.fits(text.first_bytes(7), "# #/#SM") { 2 } else { 0 }
+  size = text[from..].find_in(word_break) else return text
+  text[..from + size]
+}
+
+pub fn Layout.new(text: Str) -> Layout {
+  mark = if text.starts_with(byte_order_mark) { byte_order_mark } else { "" }
+  var layout = Layout { mark, lines: [], words: [] }, rest = text.trim_prefix(mark)
+  while not rest.is_empty() {
+    size = rest.find_in(line_break) else rest.size
+    ending = if rest[size..].starts_with("\r\n") { "\r\n" } else { rest[size..].first_bytes(1) }
+    layout.add_line(rest[..size], ending)
+    rest = rest[size + ending.size..]
+  }
+
+  layout
+}
+
+fn Layout.add_line(edit self, text: Str, ending: Str) {
+  indent = text[..text.skip(0, blank)]
+  from = @words.size
+  var rest = text.trim_prefix(indent)
+  loop {
+    gap = rest[..rest.skip(0, blank)]
+    word = first_word(rest[gap.size..])
+    if word.is_empty() or starts_remark(word) { break }
+    @words.push(Word { text: word, gap, line_number: @lines.size + 1 })
+    rest = rest[gap.size + word.size..]
+  }
+
+  @lines.push(Line { indent, words: Span { from, to: @words.size }, tail: rest, ending })
+}
+
+fn Line.remark(self) -> Str { @tail[@tail.skip(0, blank)..] }
+
+pub fn Layout.remarks(self) -> List<Str> {
+  @lines.map(line => line.remark()).filter(remark => not remark.is_empty())
+}
+
+pub fn Layout.wording(self) -> Wording { Wording { texts: @words.map(word => word.text) } }
+
+// Puts `text` in the place of the span's first word, and removes the others.
+pub fn Wording.replace(edit self, span: Span, text: Str) {
+  for at in span.from..span.to {
+    @texts[at] = if at == span.from { text } else { "" }
+  }
+}
+
+pub fn Wording.remove(edit self, span: Span) { @replace(span, "") }
+
+// If the word before the end sign was removed, this moves the sign to the last word that's left.
+fn Wording.close_up(edit self) {
+  [.., before, sign] = @texts else return
+  if sign != end_sign or not before.is_empty() { return }
+  sign_at = @texts.size - 1
+  last = @texts[..sign_at].find_last_where(text => not text.is_empty()) else return
+  @texts[last].add(end_sign)
+  @texts[sign_at].clear()
+}
+
+// A line that loses all of its words goes too, unless it has a remark.
+pub fn Layout.text(self, take wording: Wording) -> Text {
+  wording.close_up()
+  var text = copy @mark
+  for line in @lines {
+    var code = ""
+    for at in line.words.from..line.words.to {
+      if wording.texts[at].is_empty() { continue }
+      if not code.is_empty() { code.add(@words[at].gap) }
+      code.add(wording.texts[at])
+    }
+
+    if not code.is_empty() or line.words.from == line.words.to {
+      text.add("{line.indent}{code}{line.tail}{line.ending}")
+    } else if not line.remark().is_empty() {
+      text.add("{line.indent}{line.remark()}{line.ending}")
+    }
+  }
+
+  text
+}
