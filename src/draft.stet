@@ -1,0 +1,182 @@
+// Reads a draft, and keeps track of which of its words say what.
+import ./codes
+import ./conditions { Conditions, Elements, Mistake }
+import ./forecast { Change, Forecast }
+import ./layout { Layout, Span, Word, end_sign }
+import ./times { Day, Period, Stamp }
+
+// Why a draft can't be read or rolled.
+pub data Problem { line_number: Int, message: Text }
+
+// A period as it's written, and its position in the draft's words.
+pub data PeriodWord { at: Size, start: Stamp, end: Stamp }
+
+// A change as it's written. An FM has no period.
+pub data Group { change: Change, line_number: Int, words: Span, period: PeriodWord? }
+
+pub data Draft {
+  layout: Layout,
+  station: Text,
+  validity: PeriodWord,
+  opening_words: Span,
+  groups: List<Group>,
+  forecast: Forecast,
+}
+
+// `at` is the position of the next word to read.
+type Reader { words: [Word], at: Size = 0 }
+
+pub fn read_draft(text: Str) -> Draft {
+  layout = Layout.new(text)
+  var reader = Reader { words: layout.words }
+  station = reader.station()
+  validity_word = reader.period_word()
+  first_day = validity_word.start.day
+  validity = reader.period(validity_word, first_day)
+
+  opening_from = reader.at
+  opening = reader.conditions()
+  opening_words = Span { from: opening_from, to: reader.at }
+
+  var groups = List<Group>()
+  while not reader.is_at_end() { groups.push(reader.group(validity, first_day)) }
+  if reader.accept(end_sign) and reader.at < layout.words.size {
+    fail reader.expected("only remarks after the =")
+  }
+
+  forecast = Forecast.new(validity, opening, groups.map(group => group.change))
+  Draft { layout, station, validity: validity_word, opening_words, groups, forecast }
+}
+
+// This is empty after the last word.
+fn Reader.next_word(self) -> Str {
+  if @at < @words.size { @words[@at].text } else { "" }
+}
+
+fn Reader.is_at_end(self) -> Bool { @at == @words.size or @next_word() == end_sign }
+
+fn Reader.accept(edit self, word: Str) -> Bool {
+  found = @next_word() == word
+  if found { @at += 1 }
+  found
+}
+
+// A problem that's past the last word is reported on that word's line.
+fn Reader.problem(self, at: Int, message: Str) -> Problem {
+  word = @words.get(at) else @words.last()
+  Problem { line_number: word?.line_number else 1, message }
+}
+
+fn Reader.expected(self, wanted: Str) -> Problem {
+  found = if @at < @words.size { "\"{@next_word()}\"" } else { "the end of the draft" }
+  @problem(@at, "expected {wanted}, but found {found}")
+}
+
+fn Reader.mistake(self, at: Int, mistake: Mistake) -> Problem {
+  message = match mistake {
+    :unknown(word) =>
+      "\"{word}\" isn't wind, visibility, weather or cloud; a remark begins with RMK or #"
+    :conflict(element, word) => "\"{word}\" conflicts with the {element.label} given before it"
+    :missing(element) => "the opening line and each FM have to give the {element.label}"
+  }
+
+  @problem(at, message)
+}
+
+fn is_station(word: Str) -> Bool {
+  3 <= word.size <= 4 and word.bytes.all(byte => byte is 'A'..='Z' | '0'..='9')
+}
+
+// Reads the heading, up to the validity.
+fn Reader.station(edit self) -> Text {
+  _ = @accept("TAF")
+  _ = @accept("AMD") or @accept("COR")
+  station = copy @next_word()
+  if not is_station(station) { fail @expected("an airport such as EGLL") }
+  @at += 1
+  if codes.fits(@next_word(), "######Z") { @at += 1 }
+  station
+}
+
+fn Reader.period_word(edit self) -> PeriodWord {
+  (start, end) = times.parse_period(@next_word()) else fail @expected("a period such as 3018/0106")
+  @at += 1
+  PeriodWord { at: @at - 1, start, end }
+}
+
+fn Reader.period(self, word: PeriodWord, first_day: Day) -> Period {
+  start = word.start.time(first_day)
+  end = word.end.time(first_day)
+  if end <= start {
+    fail @problem(word.at, "{@words[word.at].text} doesn't end after it starts")
+  }
+
+  Period { start, end }
+}
+
+fn starts_group(word: Str) -> Bool {
+  word is "BECMG" | "TEMPO" | "INTER" or word.starts_with("PROB") or word.starts_with("FM")
+}
+
+// Reads the rest of a group.
+fn Reader.elements(edit self) -> Elements {
+  var elements = Elements {}
+  while not @is_at_end() and not starts_group(@next_word()) {
+    elements.add(@next_word()) catch mistake { fail @mistake(@at, mistake) }
+    @at += 1
+  }
+
+  if elements == Elements {} { fail @problem(@at - 1, "no conditions follow this time") }
+  elements
+}
+
+fn Reader.conditions(edit self) -> Conditions {
+  from = @at
+  elements = @elements()
+  elements.complete() catch mistake { fail @mistake(from, mistake) }
+}
+
+fn Reader.group(edit self, validity: Period, first_day: Day) -> Group {
+  from = @at
+  (change, period) = if @next_word().starts_with("FM") {
+    (@replacement(validity, first_day), none)
+  } else {
+    @change_with_period(validity, first_day)
+  }
+
+  Group { change, line_number: @words[from].line_number, words: Span { from, to: @at }, period }
+}
+
+fn Reader.outside(self, at: Int) -> Problem {
+  @problem(at, "{@words[at].text} isn't within the forecast's validity")
+}
+
+fn Reader.replacement(edit self, validity: Period, first_day: Day) -> Change {
+  digits = @next_word().trim_prefix("FM")
+  stamp = times.parse_with_minutes(digits) else fail @expected("a time such as FM301830")
+  time = stamp.time(first_day)
+  if not validity.has(time) { fail @outside(@at) }
+  @at += 1
+  :replacement(time, @conditions())
+}
+
+fn Reader.change_with_period(edit self, validity: Period, first_day: Day) -> (Change, PeriodWord?) {
+  spell_kind: Text? = if @accept("BECMG") { none } else { @spell_kind() }
+  word = @period_word()
+  period = @period(word, first_day)
+  if not validity.covers(period) { fail @outside(word.at) }
+  elements = @elements()
+  match spell_kind {
+    some(kind) => (:spell(period, kind, elements), word)
+    none => (:gradual(period, elements), word)
+  }
+}
+
+// Reads TEMPO, INTER, a chance such as PROB30, or a chance and then one of the others.
+fn Reader.spell_kind(edit self) -> Text {
+  from = @at
+  if codes.fits(@next_word(), "PROB##") { @at += 1 }
+  _ = @accept("TEMPO") or @accept("INTER")
+  if @at == from { fail @expected("a chance such as PROB30") }
+  @words[from..@at].map(word => word.text).join(" ")
+}

@@ -1,0 +1,68 @@
+const heading = "TAF EGLL 301700Z 3018/0124 24010KT 9999 SCT030\n"
+
+// Reads a draft that has a mistake, and returns what the forecaster is told.
+fn complaint(text: Str) -> Text {
+  _ = read_draft(text) catch problem { return "{problem.line_number}: {problem.message}" }
+  "no complaint"
+}
+
+fn hour(day: Int, hour_of_day: Int) -> times.Time { ((day - 1) * 24 + hour_of_day) * 60 }
+
+test "every kind of change is read, across a month's end" {
+  draft = read_draft(
+    heading + """
+      BECMG 3020/3022 30015KT
+      PROB30 TEMPO 3023/0102 4000
+        RA BR
+      FM010630 VRB02KT CAVOK=
+      """
+  )
+  expect draft.station == "EGLL"
+  expect draft.forecast.validity == Period { start: hour(30, 18), end: hour(32, 24) }
+  expect draft.forecast.opening.text() == "24010KT 9999 SCT030"
+  expect draft.groups.map(group => group.line_number) == [2, 3, 5]
+
+  [gradual, spell, replacement] = draft.forecast.changes else panic("expected three changes")
+  expect gradual
+    == :gradual(Period { start: hour(30, 20), end: hour(30, 22) }, Elements { wind: "30015KT" })
+  rain = Elements { visibility: "4000", weather: "RA BR" }
+  expect spell == :spell(Period { start: hour(30, 23), end: hour(32, 2) }, "PROB30 TEMPO", rain)
+  calm = Conditions { wind: "VRB02KT", visibility: "9999", weather: "NSW", cloud: "NSC" }
+  expect replacement == :replacement(hour(32, 6) + 30, calm)
+}
+
+test "the heading needs only an airport and a validity" {
+  start = each("LHR", "TAF LHR", "TAF AMD LHR", "TAF COR LHR 301700Z", "# note\nTAF\nLHR")
+  expect read_draft("{start} 3018/0124 24010KT CAVOK").station == "LHR"
+}
+
+test "a mistake in the heading" {
+  expect complaint("") == "1: expected an airport such as EGLL, but found the end of the draft"
+  expect complaint("TAF 3018/0124") == `1: expected an airport such as EGLL, but found "3018/0124"`
+  expect complaint("EGLL\n3018-0124")
+    == `2: expected a period such as 3018/0106, but found "3018-0124"`
+  expect complaint("EGLL 3018/3018") == "1: 3018/3018 doesn't end after it starts"
+  expect complaint("EGLL 3018/0124") == "1: no conditions follow this time"
+  expect complaint("EGLL 3018/0124 9999") == "1: the opening line and each FM have to give the wind"
+}
+
+table BadChange | text: Str                             | message: Str {
+  unknown       | "TEMP0 3020/3022 RA"                  | `"TEMP0" isn't wind, visibility, weather or cloud; a remark begins with RMK or #`
+  conflict      | "BECMG 3020/3022 4000 3000"           | `"3000" conflicts with the visibility given before it`
+  partial       | "FM302000 24010KT"                    | "the opening line and each FM have to give the visibility"
+  empty         | "BECMG 3020/3022\nTEMPO 3020/3022 RA" | "no conditions follow this time"
+  no_period     | "TEMPO RA"                            | `expected a period such as 3018/0106, but found "RA"`
+  no_minutes    | "FM3020 24010KT CAVOK"                | `expected a time such as FM301830, but found "FM3020"`
+  bad_chance    | "PROB3 3020/3022 RA"                  | `expected a chance such as PROB30, but found "PROB3"`
+  chance_becmg  | "PROB30 BECMG 3020/3022 RA"           | `expected a period such as 3018/0106, but found "BECMG"`
+  backward      | "TEMPO 0102/3022 RA"                  | "0102/3022 doesn't end after it starts"
+  early         | "TEMPO 3017/3022 RA"                  | "3017/3022 isn't within the forecast's validity"
+  late          | "BECMG 0122/0201 RA"                  | "0122/0201 isn't within the forecast's validity"
+  day_before    | "FM292000 24010KT CAVOK"              | "FM292000 isn't within the forecast's validity"
+  second_draft  | "= TAF EGKK"                          | `expected only remarks after the =, but found "TAF"`
+}
+
+test "a mistake in a change" {
+  bad = each(BadChange.all)
+  expect complaint(heading + bad.text) == "2: {bad.message}"
+}
