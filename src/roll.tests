@@ -1,0 +1,65 @@
+const outlook = """
+  # Night shift: the front is slower than the models have it.
+  TAF EGLL 301700Z 3018/0124 24010KT 9999 SCT030
+    BECMG 3019/3021 20015G25KT  RMK ahead of the front
+    TEMPO 3020/3023 6000 -RA
+    TEMPO 3022/0104 3000 RA BKN008
+    BECMG 3023/0102 7000
+    FM010630 30012KT CAVOK
+    PROB30 0118/0124 0800 FG=
+  """
+
+fn stamp(text: Str) -> Stamp { times.parse_start(text) else panic("a test has a bad time") }
+
+fn rolled(text: Str, start: Str) -> Text { roll_text(text, stamp(start)).text }
+
+test "a roll across a month's end" {
+  result = roll_text(outlook, stamp("0100"))
+  expect result.summary == "EGLL 0100/0124: 1 change folded in, 1 spell dropped, 2 periods clipped"
+  expect result.text == """
+    # Night shift: the front is slower than the models have it.
+    TAF EGLL 301700Z 0100/0124 20015G25KT 9999 SCT030
+      RMK ahead of the front
+      TEMPO 0100/0104 3000 RA BKN008
+      BECMG 0100/0102 7000
+      FM010630 30012KT CAVOK
+      PROB30 0118/0124 0800 FG=
+    """
+}
+
+test "an FM at half past is folded in only by the next hour" {
+  expect rolled(outlook, "0106").contains("0106/0124 20015G25KT 7000 SCT030\n")
+  expect rolled(outlook, "0106").contains("FM010630")
+  expect rolled(outlook, "0107") == """
+    # Night shift: the front is slower than the models have it.
+    TAF EGLL 301700Z 0107/0124 30012KT CAVOK
+      RMK ahead of the front
+      PROB30 0118/0124 0800 FG=
+    """
+}
+
+expect rolled(outlook, "3018") == outlook
+
+test "the month may have any length" {
+  day = each(28..=31)
+  expect rolled(
+    "LHR {day}18/0106 24010KT CAVOK TEMPO {day}20/{day}24 RA INTER {day}22/0102 SN",
+    "0100",
+  ) == "LHR 0100/0106 24010KT CAVOK INTER 0100/0102 SN"
+}
+
+test "an opening line that still holds keeps its wording" {
+  expect rolled("LHR 1506/1524 NSC  9999\n 24010KT\n TEMPO 1506/1508 RA\n", "1508")
+    == "LHR 1508/1524 NSC  9999\n 24010KT\n"
+}
+
+test "a wrapped group goes whole, and line endings are kept" {
+  text = "KJFK 1506/1524 24010KT P6SM\r\n SKC\r\nFM150800 18005KT\r\n 1 1/2SM BR OVC004=\r\n"
+  expect rolled(text, "1509") == "KJFK 1509/1524 18005KT 1 1/2SM BR OVC004=\r\n"
+}
+
+test "the new start has to be within the validity" {
+  start = each("3017", "2918", "0200", "1512")
+  message = "the new start, {start}, isn't within the validity 3018/0124"
+  expect rolled(outlook, start) fails Problem { line_number: 2, message }
+}
