@@ -1,0 +1,79 @@
+// These tests run the real main on a simulated machine.
+import server/scenarios {
+  CommandResult, check_all_or_nothing, check_concurrent, read_file, read_file_bytes, run_command,
+  write_file,
+}
+
+const before = """
+  EGLL 3018/0124 24010KT 9999 SCT030
+    BECMG 3019/3021 20015G25KT  RMK ahead of the front
+    TEMPO 3022/0104 3000 RA
+  """
+
+const after = """
+  EGLL 0100/0124 20015G25KT 9999 SCT030
+    RMK ahead of the front
+    TEMPO 0100/0104 3000 RA
+  """
+
+fn with_draft(scene: fn()) {
+  scenarios.run(main, autostart: false, files: [("draft", before)], scene)
+}
+
+test "the draft is edited in place" with scenarios {
+  with_draft(() => {
+    summary = "EGLL 0100/0124: 1 change folded in, 0 spells dropped, 1 period clipped\n"
+    expect run_command("draft 0100") == CommandResult { stdout: summary }
+    expect read_file("draft") == after
+  })
+}
+
+test "a dry run prints the rolled draft, and leaves the file alone" with scenarios {
+  with_draft(() => {
+    expect run_command("--dry-run draft 0100") == CommandResult { stdout: after }
+    expect read_file("draft") == before
+  })
+}
+
+test "a draft that can't be rolled is left as it was" with scenarios {
+  with_draft(() => {
+    stderr = "rollforward: draft:1: the new start, 3017, isn't within the validity 3018/0124\n"
+    expect run_command("draft 3017") == CommandResult { exit_code: 1, stderr }
+    expect read_file("draft") == before
+  })
+}
+
+test "a file that's missing or isn't text" with scenarios {
+  flag = each("", "--dry-run ")
+  with_draft(() => {
+    expect run_command("{flag}other 0100")
+      == CommandResult { exit_code: 2, stderr: "rollforward: \"other\": no such file or folder\n" }
+    expect read_file("other") is none
+
+    latin_1 = concat([before, " # 5", [0xb0]])
+    write_file("draft", latin_1)
+    expect run_command("{flag}draft 0100")
+      == CommandResult { exit_code: 2, stderr: "rollforward: \"draft\": it isn't UTF-8 text\n" }
+    expect read_file_bytes("draft") == latin_1
+  })
+}
+
+test "a malformed start is refused" with scenarios {
+  start = each("3024", "100", "noon")
+  with_draft(() => {
+    result = run_command("draft {start}")
+    expect result.exit_code == 2
+    expect result.stderr.contains("must be a day and an hour from 00 to 23, such as 0106")
+    expect read_file("draft") == before
+  })
+}
+
+test "whatever fails, the draft is the old one or the new one" with scenarios {
+  with_draft(() => check_all_or_nothing("draft 0100"))
+}
+
+test "two rolls at once act as if one ran after the other" with scenarios {
+  first = each("draft 3022", "draft 0100")
+  second = each("draft 3022", "draft 0100", "--dry-run draft 0102")
+  with_draft(() => check_concurrent(first, second))
+}
