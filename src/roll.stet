@@ -9,6 +9,7 @@ pub data Rolled { text: Text, summary: Text }
 pub fn roll_text(text: Str, stamp: Stamp) -> Rolled {
   draft = read_draft(text)
   start = start_time(draft, stamp)
+  refuse_ambiguity(draft, start)
   rolled = draft.forecast.rolled(start)
   Rolled { text: rewrite(draft, rolled, stamp), summary: summary(draft, start, stamp) }
 }
@@ -24,6 +25,26 @@ fn start_time(draft: Draft, stamp: Stamp) -> Time {
   }
 
   start
+}
+
+// Some read an FM as ending every period that runs across it, and some don't. Folding the FM in
+// would settle that for them, unless the period is a spell that's over either way.
+fn refuse_ambiguity(draft: Draft, start: Time) {
+  folded = draft.groups.filter(group => {
+    group.change is :replacement(_, _) and group.change.has_passed(start)
+  })
+
+  latest = folded.max_by(group => group.change.start()) else return
+  for group in draft.groups {
+    change = group.change
+    if change is :spell(_, _, _) and change.has_passed(start) { continue }
+    if change.start() < latest.change.start() < change.end() {
+      fail Problem {
+        line_number: group.line_number,
+        message: "this period runs across the FM on line {latest.line_number}; end it there, and repeat it after the FM if it still applies",
+      }
+    }
+  }
 }
 
 fn period_text(start: Stamp, end: Stamp) -> Text { "{start.day_and_hour()}/{end.day_and_hour()}" }

@@ -63,3 +63,26 @@ test "the new start has to be within the validity" {
   message = "the new start, {start}, isn't within the validity 3018/0124"
   expect rolled(outlook, start) fails Problem { line_number: 2, message }
 }
+
+fn across_fm(kind: Str) -> Text {
+  "LHR 1506/1524 24010KT CAVOK\n{kind} 1510/1514 4000 RA\nFM151200 30015KT CAVOK\n"
+}
+
+const runs_across = Problem {
+  line_number: 2,
+  message: "this period runs across the FM on line 3; end it there, and repeat it after the FM if it still applies",
+}
+
+test "an FM isn't folded in while a period that runs across it still matters" {
+  expect rolled(across_fm("TEMPO"), each("1512", "1513")) fails runs_across
+  expect rolled(across_fm("BECMG"), each("1512", "1514", "1520")) fails runs_across
+}
+
+test "such a period is no obstacle when both readings agree" {
+  kind = each("TEMPO", "BECMG")
+  expect rolled(across_fm(kind), "1511")
+    == "LHR 1511/1524 24010KT CAVOK\n{kind} 1511/1514 4000 RA\nFM151200 30015KT CAVOK\n"
+  expect rolled(across_fm("TEMPO"), "1514") == "LHR 1514/1524 30015KT CAVOK\n"
+  expect rolled(across_fm(kind) + "FM151400 VRB02KT CAVOK\n", "1514")
+    == "LHR 1514/1524 VRB02KT CAVOK\n"
+}
