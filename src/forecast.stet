@@ -75,3 +75,14 @@ pub fn Forecast.rolled(self, start: Time) -> Forecast {
 
   Forecast { validity: Period { start, end: @validity.end }, opening, changes: remaining }
 }
+
+// Returns the same forecast, with its times counted from a later origin.
+pub fn Forecast.earlier_by(self, minutes: Int) -> Forecast {
+  changes = @changes.map(change => match change {
+    :replacement(at, after) => Change.replacement(at - minutes, after)
+    :gradual(period, elements) => :gradual(period.earlier_by(minutes), elements)
+    :spell(period, kind, elements) => :spell(period.earlier_by(minutes), kind, elements)
+  })
+
+  Forecast.new(@validity.earlier_by(minutes), @opening, changes)
+}

@@ -2,7 +2,7 @@
 import ./draft { Draft, PeriodWord, Problem, read_draft }
 import ./forecast { Forecast }
 import ./layout { Span, Wording }
-import ./times { Stamp, Time }
+import ./times { Stamp, Time, minutes_per_month }
 
 pub data Rolled { text: Text, summary: Text }
 
@@ -11,7 +11,23 @@ pub fn roll_text(text: Str, stamp: Stamp) -> Rolled {
   start = start_time(draft, stamp)
   refuse_ambiguity(draft, start)
   rolled = draft.forecast.rolled(start)
-  Rolled { text: rewrite(draft, rolled, stamp), summary: summary(draft, start, stamp) }
+  new_text = rewrite(draft, rolled, stamp)
+
+  // The old draft is about to be overwritten, so a slip in writing the new one has to stop the run.
+  if not is_faithful(new_text, rolled, draft.layout.remarks()) {
+    panic("the rewritten draft doesn't say what was worked out")
+  }
+
+  Rolled { text: new_text, summary: summary(draft, start, stamp) }
+}
+
+// Whether the text reads back as this forecast, with these remarks.
+fn is_faithful(text: Str, wanted: Forecast, remarks: [Str]) -> Bool {
+  written = read_draft(text) catch _ { return false }
+
+  // Times count from the month in which a draft starts, and the roll may have left a month behind.
+  shift = if wanted.validity.start >= minutes_per_month { minutes_per_month } else { 0 }
+  wanted.earlier_by(shift) == written.forecast and written.layout.remarks() == remarks
 }
 
 fn start_time(draft: Draft, stamp: Stamp) -> Time {

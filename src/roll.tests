@@ -86,3 +86,21 @@ test "such a period is no obstacle when both readings agree" {
   expect rolled(across_fm(kind) + "FM151400 VRB02KT CAVOK\n", "1514")
     == "LHR 1514/1524 VRB02KT CAVOK\n"
 }
+
+test "reading back notices a slip in the new text" {
+  draft = read_draft(outlook)
+  wanted = draft.forecast.rolled(start_time(draft, stamp("0100")))
+  text = rolled(outlook, "0100")
+  expect is_faithful(text, wanted, draft.layout.remarks())
+
+  (right, wrong) = each(
+    ("0100/0124", "3023/0124"),
+    ("20015G25KT", "24010KT"),
+    ("TEMPO", "BECMG"),
+    ("0100/0102", "0100/0103"),
+    ("PROB30", "PROB40"),
+    ("RMK ahead of the front", ""),
+    ("CAVOK", "CAVOC"),
+  )
+  expect not is_faithful(text.replace(right, wrong), wanted, draft.layout.remarks())
+}

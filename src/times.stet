@@ -66,3 +66,7 @@ pub fn Period.covers(self, inner: Period) -> Bool {
   may_end_month = @end % minutes_per_day == 0 and @end >= 28 * minutes_per_day
   @has(inner.start) and (inner.end <= @end or (may_end_month and inner.end == minutes_per_month))
 }
+
+pub fn Period.earlier_by(self, minutes: Int) -> Period {
+  Period { start: @start - minutes, end: @end - minutes }
+}
