@@ -43,7 +43,7 @@ fn start_time(draft: Draft, stamp: Stamp) -> Time {
   start
 }
 
-// Some read an FM as ending every period that runs across it, and some don't. Folding the FM in
+// Some read an FM as cutting short the periods written before it, and some don't. Folding the FM in
 // would settle that for them, unless the period is a spell that's over either way.
 fn refuse_ambiguity(draft: Draft, start: Time) {
   folded = draft.groups.filter(group => {
@@ -52,6 +52,7 @@ fn refuse_ambiguity(draft: Draft, start: Time) {
 
   latest = folded.max_by(group => group.change.start()) else return
   for group in draft.groups {
+    if group.words.from >= latest.words.from { break }
     change = group.change
     if change is :spell(_, _, _) and change.has_passed(start) { continue }
     if change.start() < latest.change.start() < change.end() {

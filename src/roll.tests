@@ -104,3 +104,8 @@ test "reading back notices a slip in the new text" {
   )
   expect not is_faithful(text.replace(right, wrong), wanted, draft.layout.remarks())
 }
+
+test "a period that's written after an FM may begin in the same hour" {
+  expect rolled("LHR 1506/1524 24010KT CAVOK FM151230 30015KT CAVOK TEMPO 1512/1516 RA", "1513")
+    == "LHR 1513/1524 30015KT CAVOK TEMPO 1513/1516 RA"
+}
