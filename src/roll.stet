@@ -1,6 +1,6 @@
 // Rolls the text of a draft forward, rewriting as few of its words as it can.
 import ./draft { Draft, PeriodWord, Problem, read_draft }
-import ./forecast { Forecast }
+import ./forecast { Change, Forecast }
 import ./layout { Span, Wording }
 import ./times { Stamp, Time, minutes_per_month }
 
@@ -43,23 +43,31 @@ fn start_time(draft: Draft, stamp: Stamp) -> Time {
   start
 }
 
-// Some read an FM as cutting short the periods written before it, and some don't. Folding the FM in
-// would settle that for them, unless the period is a spell that's over either way.
-fn refuse_ambiguity(draft: Draft, start: Time) {
-  folded = draft.groups.filter(group => {
-    group.change is :replacement(_, _) and group.change.has_passed(start)
-  })
+fn is_folded_fm(change: Change, start: Time) -> Bool {
+  change is :replacement(_, _) and change.has_passed(start)
+}
 
-  latest = folded.max_by(group => group.change.start()) else return
-  for group in draft.groups {
-    if group.words.from >= latest.words.from { break }
+// Some read an FM as cutting short the periods written above it, and some don't. Folding the FM in
+// would settle that for them, unless the period makes no difference from `start` on.
+fn refuse_ambiguity(draft: Draft, start: Time) {
+  last_fm = draft.forecast.changes.last_where(change => is_folded_fm(change, start)) else return
+
+  // The line and time of the latest FM that's folded in, among the groups below the current one.
+  var fm_line = 0, fm_time = 0
+  for group in reverse draft.groups {
     change = group.change
-    if change is :spell(_, _, _) and change.has_passed(start) { continue }
-    if change.start() < latest.change.start() < change.end() {
+    matters_after = if change is :spell(_, _, _) { start } else { last_fm.end() }
+    if change.start() < fm_time and change.end() > matters_after {
       fail Problem {
         line_number: group.line_number,
-        message: "this period runs across the FM on line {latest.line_number}; end it there, and repeat it after the FM if it still applies",
+        message: "this period runs across the FM on line {fm_line}; end it there, and repeat it"
+          + " after the FM if it still applies",
       }
+    }
+
+    if is_folded_fm(change, start) and change.start() >= fm_time {
+      fm_line = group.line_number
+      fm_time = change.start()
     }
   }
 }

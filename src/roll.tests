@@ -109,3 +109,9 @@ test "a period that's written after an FM may begin in the same hour" {
   expect rolled("LHR 1506/1524 24010KT CAVOK FM151230 30015KT CAVOK TEMPO 1512/1516 RA", "1513")
     == "LHR 1513/1524 30015KT CAVOK TEMPO 1513/1516 RA"
 }
+
+test "a period runs across the FM below it, even if one above it is as late" {
+  above = each("1200", "1300")
+  text = across_fm("FM15{above} VRB02KT CAVOK BECMG")
+  expect rolled(text, "1513") fails runs_across
+}
