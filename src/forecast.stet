@@ -1,5 +1,9 @@
 // What a forecast says, apart from how it's written, and how it rolls forward.
+import ./codes { Element }
 import ./conditions { Conditions, Elements }
+import ./meaning {
+  ends_at, is_in_order, lasting_words, may_precede, possible, prevailing, starts_at, words,
+}
 import ./times { Period, Time }
 
 pub type Change =
@@ -53,19 +57,68 @@ fn Change.outcome(self, before: Conditions) -> Conditions {
 pub type Forecast {
   pub readonly validity: Period,
   pub readonly opening: Conditions,
-  pub readonly changes: List<Change>,  // in the order in which they take effect
+  pub readonly changes: List<Change>,
 }
+  claim is_in_order(@changes)
 
 // The changes can come in any order. Of two that take effect together, the later in the list wins.
 pub fn Forecast.new(validity: Period, take opening: Conditions, changes: [Change]) -> Forecast {
+  claim result.validity == validity and result.opening == old opening
+  claim is_permutation(result.changes, changes)
+
   Forecast { validity, opening, changes: changes.sorted_by(change => change.rank()) }
 }
 
 pub fn Forecast.rolled(self, start: Time) -> Forecast {
-  require @validity.has(start)
+  require @validity.start <= start < @validity.end
+
+  claim never panics
+  claim result.validity.start == start and result.validity.end == @validity.end
+
+  // Every remaining time has the same prevailing and possible conditions as before.
+  claim every time: Int {
+    if time >= start {
+      prevailing(result.opening, result.changes, time) == prevailing(@opening, @changes, time)
+        and possible(result.changes, time) == possible(@changes, time)
+    }
+  }
+
+  // The new opening line is what prevails at the new start, and nothing that has passed is left.
+  claim result.opening == prevailing(@opening, @changes, start)
+  claim every change in result.changes { starts_at(change) >= start and ends_at(change) > start }
+
+  // Each element of the new opening line is from the old one, or from a lasting change that's over.
+  // So a spell never supplies one.
+  claim every element: Element {
+    words(result.opening, element) == words(@opening, element) or any change in @changes {
+      ends_at(change) <= start and lasting_words(change, element) == words(result.opening, element)
+    }
+  }
+
+  // A gradual change that isn't complete is still a gradual change, and ends when it did.
+  claim every change in @changes {
+    if change is :gradual(period, elements) and period.end > start {
+      result.changes.has(
+        :gradual(Period { start: max(period.start, start), end: period.end }, elements)
+      )
+    }
+  }
 
   var opening = @opening, remaining = List<Change>()
-  for change in @changes {
+  for at, change in @changes {
+    // The changes that have passed come first, so folding them in doesn't reorder anything.
+    invariant remaining.is_empty() or (at > 0 and ends_at(@changes[at - 1]) > start)
+    invariant is_in_order(remaining)
+    invariant every kept in remaining {
+      every later in @changes[at..] { may_precede(kept, later) }
+    }
+
+    invariant every time: Int {
+      if time >= start {
+        prevailing(opening, remaining, time) == prevailing(@opening, @changes[..at], time)
+      }
+    }
+
     if change.has_passed(start) {
       opening = change.outcome(opening)
     } else {

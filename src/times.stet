@@ -70,3 +70,26 @@ pub fn Period.covers(self, inner: Period) -> Bool {
 pub fn Period.earlier_by(self, minutes: Int) -> Period {
   Period { start: @start - minutes, end: @end - minutes }
 }
+
+// Reading a rolled draft counts from its new first day. That moves all of its remaining times
+// alike.
+pub proof fn rolling_keeps_times_apart(first_day: Day, start: Stamp, later: Stamp) {
+  require start.hour < 24 and start.time(first_day) < later.time(first_day)
+
+  claim later.time(start.day) - start.time(start.day)
+    == later.time(first_day) - start.time(first_day)
+}
+
+spec fn real_minutes(stamp: Stamp, first_day: Day, month_length: Int) -> Int {
+  days = if stamp.day >= first_day { stamp.day } else { month_length + stamp.day }
+  (days * 24 + stamp.hour) * 60 + stamp.minute
+}
+
+// Whatever the month's length, a time is after a start just when it is on the real calendar.
+pub proof fn order_is_the_calendars(first_day: Day, month_length: Int, start: Stamp, other: Stamp) {
+  require 28 <= month_length <= 31 and start.hour < 24
+  require start.day <= month_length and other.day <= month_length
+
+  claim (start.time(first_day) < other.time(first_day))
+    == (real_minutes(start, first_day, month_length) < real_minutes(other, first_day, month_length))
+}

@@ -1,0 +1,91 @@
+// What a forecast says about a given time. The claims on a roll are stated in these terms, which
+// share no code with it.
+import ./codes { Element }
+import ./conditions { Conditions, Elements }
+import ./forecast { Change }
+
+pub spec fn starts_at(change: Change) -> Int {
+  match change {
+    :replacement(at, _) => at
+    :gradual(period, _) | :spell(period, _, _) => period.start
+  }
+}
+
+pub spec fn ends_at(change: Change) -> Int {
+  match change {
+    :replacement(at, _) => at
+    :gradual(period, _) | :spell(period, _, _) => period.end
+  }
+}
+
+// Changes take effect as they end, and a replacement comes after the periods that end with it.
+pub spec fn may_precede(first: Change, second: Change) -> Bool {
+  ends_at(first) < ends_at(second)
+    or (ends_at(first) == ends_at(second)
+      and (first is not :replacement(_, _) or second is :replacement(_, _)))
+}
+
+pub spec fn is_in_order(changes: [Change]) -> Bool {
+  every j in 0..changes.size {
+    every i in 0..j { may_precede(changes[i], changes[j]) }
+  }
+}
+
+spec fn overlaid(base: Conditions, elements: Elements) -> Conditions {
+  Conditions {
+    wind: elements.wind else base.wind,
+    visibility: elements.visibility else base.visibility,
+    weather: elements.weather else base.weather,
+    cloud: elements.cloud else base.cloud,
+  }
+}
+
+// The opening conditions, as replacements and completed gradual changes have left them. Spells play
+// no part.
+pub spec fn prevailing(opening: Conditions, changes: [Change], time: Int) -> Conditions {
+  last = changes.last() else return opening
+  before = prevailing(opening, changes[..changes.size - 1], time)
+  match last {
+    :replacement(at, after) if at <= time => after
+    :gradual(period, elements) if period.end <= time => overlaid(before, elements)
+    else => before
+  }
+}
+
+pub type Possibility = becoming(Elements) | temporary(Text, Elements)
+
+// The gradual changes and spells that are under way. Each may alter the prevailing conditions.
+pub spec fn possible(changes: [Change], time: Int) -> [Possibility] {
+  last = changes.last() else return []
+  before = possible(changes[..changes.size - 1], time)
+  match last {
+    :gradual(period, elements) if period.start <= time < period.end =>
+      before + [:becoming(elements)]
+    :spell(period, kind, elements) if period.start <= time < period.end =>
+      before + [:temporary(kind, elements)]
+    else => before
+  }
+}
+
+pub spec fn words(conditions: Conditions, element: Element) -> Text {
+  match element {
+    :wind => conditions.wind
+    :visibility => conditions.visibility
+    :weather => conditions.weather
+    :cloud => conditions.cloud
+  }
+}
+
+// What a change sets an element to for good, if anything.
+pub spec fn lasting_words(change: Change, element: Element) -> Text? {
+  match change {
+    :replacement(_, after) => words(after, element)
+    :gradual(_, elements) => match element {
+      :wind => elements.wind
+      :visibility => elements.visibility
+      :weather => elements.weather
+      :cloud => elements.cloud
+    }
+    :spell(_, _, _) => none
+  }
+}
