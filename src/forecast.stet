@@ -108,11 +108,11 @@ pub fn Forecast.rolled(self, start: Time) -> Forecast {
   for at, change in @changes {
     // The changes that have passed come first, so folding them in doesn't reorder anything.
     invariant remaining.is_empty() or (at > 0 and ends_at(@changes[at - 1]) > start)
-    invariant is_in_order(remaining)
     invariant every kept in remaining {
       every later in @changes[at..] { may_precede(kept, later) }
     }
 
+    // What has been built so far says the same as the changes that have been seen.
     invariant every time: Int {
       if time >= start {
         prevailing(opening, remaining, time) == prevailing(@opening, @changes[..at], time)
