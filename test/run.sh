@@ -1,0 +1,49 @@
+#!/bin/sh
+# Runs the built program, $PROGRAM, on real files. It starts in an empty folder.
+set -eu
+
+# README.md's example, through a link, on a file that isn't for everyone to read.
+cat > egll.taf <<'END'
+# Night shift: the front is slower than the models have it.
+TAF EGLL 301700Z 3018/0124 24010KT 9999 SCT030
+  BECMG 3019/3021 20015G25KT  RMK ahead of the front
+  TEMPO 3020/3023 6000 -RA
+  TEMPO 3022/0104 3000 RA BKN008
+  BECMG 3023/0102 7000
+  FM010630 30012KT CAVOK=
+END
+cat > expected <<'END'
+# Night shift: the front is slower than the models have it.
+TAF EGLL 301700Z 0100/0124 20015G25KT 9999 SCT030
+  RMK ahead of the front
+  TEMPO 0100/0104 3000 RA BKN008
+  BECMG 0100/0102 7000
+  FM010630 30012KT CAVOK=
+END
+chmod 640 egll.taf
+ln -s egll.taf link
+summary=$("$PROGRAM" link 0100)
+test "$summary" = "EGLL 0100/0124: 1 change folded in, 1 spell dropped, 2 periods clipped"
+diff expected egll.taf
+test -L link
+test "$(ls -l egll.taf | cut -c1-10)" = "-rw-r-----"
+
+# A draft can't be rolled back.
+code=0
+"$PROGRAM" egll.taf 3020 2> error || code=$?
+test "$code" = 1
+grep -qF "egll.taf:2: the new start, 3020, isn't within the validity 0100/0124" error
+diff expected egll.taf
+
+# A draft of 300,000 changes, which would take minutes if the work grew with their square.
+awk 'BEGIN {
+  print "EGLL 3018/0124 24010KT CAVOK"
+  for (i = 0; i < 100000; i++) print "FM302000 30015KT CAVOK"
+  for (i = 0; i < 100000; i++) print "BECMG 3020/3022 7000 # " i "\nTEMPO 3022/0104 RA"
+}' > large
+awk 'BEGIN {
+  print "EGLL 0100/0124 30015KT 7000 NSC"
+  for (i = 0; i < 100000; i++) print "# " i "\nTEMPO 0100/0104 RA"
+}' > expected
+"$PROGRAM" large 0100 > /dev/null
+cmp expected large
