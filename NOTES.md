@@ -3,10 +3,11 @@
 ## Open questions
 
 - **What does a draft look like?** SPEC.md gives no format. Its three kinds of change are those of a
-  TAF (FM, BECMG and TEMPO), so a draft is read as one.
-- **Does an FM cut short a period that runs across it?** Forecasters read that both ways. When the
-  answer would change the rolled draft, the roll is refused, and the forecaster is asked to end the
-  period at the FM.
+  TAF (FM, BECMG and TEMPO), so a draft is read as one. Does the desk also use groups for temperature,
+  wind shear, icing, turbulence or pressure? Those are refused today, unless they're in a remark.
+- **Does an FM cut short a period that's written above it, and runs across it?** That can be read both
+  ways. A roll that would fold the FM in is refused while that period could still matter, and the
+  forecaster is asked to end it at the FM.
 - **Does a gradual change prevail before its period ends?** It's taken not to. Until then the old
   conditions prevail, and the new ones are possible.
 
@@ -19,3 +20,22 @@
    month's end.
 5. None of my remarks is lost or altered.
 6. My draft is rolled completely or left as it was. A word that isn't understood is never guessed at.
+
+## Other rules
+
+- The new start has to be within the validity, and before its end. It may be the current start.
+- A period includes its start but not its end, so one that ends at the new start has passed.
+- Changes take effect by their times, in whatever order they're written: an FM at its minute, and a
+  BECMG at its end. An FM overrides a BECMG that ends with it. In any other tie, the lower one wins.
+- A change that lies outside the validity, even in part, is refused.
+- An end may be hour 24, and a start may not. A draft names no month, so a day such as the 31st is
+  taken on trust.
+- The opening line and each FM have to give wind and visibility. Weather or cloud that an FM leaves
+  out isn't inherited.
+- An element is replaced whole, so a BECMG's cloud replaces every layer.
+- The opening conditions are only rewritten if they change, and then on one line, in the usual order.
+  CAVOK counts as `9999 NSW NSC`, so `3000 BR` turns it into `3000 BR NSC`, and those three together
+  are written as CAVOK.
+- The remark of a change that has passed stays where it was, on a line of its own if need be.
+- The issue time, and any time inside a remark, are left as they are.
+- A draft is UTF-8. Its line endings and any byte-order mark are kept.
