@@ -1,8 +1,11 @@
 // What a forecast says, apart from how it's written, and how it rolls forward.
+part proofs/forecast
+
 import ./codes { Element }
 import ./conditions { Conditions, Elements }
 import ./meaning {
-  ends_at, is_in_order, lasting_words, may_precede, possible, prevailing, starts_at, words,
+  decides, ends_at, has_set, is_in_order, is_overridden_by, lasting_words, may_precede, possible,
+  prevailing, prevails, starts_at, words,
 }
 import ./times { Period, Time }
 
@@ -61,12 +64,35 @@ pub type Forecast {
 }
   claim is_in_order(@changes)
 
+// Returns the position of each change, in the order in which they take effect.
+fn order_of_effect(changes: [Change]) -> List<Int> {
+  claim is_order_of_effect(result, changes)
+
+  List.filled_by(changes.size, at => at).sorted_by(at => changes[at].rank())
+}
+
 // The changes can come in any order. Of two that take effect together, the later in the list wins.
 pub fn Forecast.new(validity: Period, take opening: Conditions, changes: [Change]) -> Forecast {
   claim result.validity == validity and result.opening == old opening
   claim is_permutation(result.changes, changes)
 
-  Forecast { validity, opening, changes: changes.sorted_by(change => change.rank()) }
+  // What prevails once they're sorted is what prevails as they're written, ties included.
+  claim every time: Int {
+    every element: Element {
+      prevails(
+        words(prevailing(result.opening, result.changes, time), element),
+        element,
+        result.opening,
+        changes,
+        time,
+      )
+    }
+  }
+
+  order = order_of_effect(changes)
+  sorted = order.map(at => changes[at])
+  proof sorting_keeps_what_prevails(opening, changes, order, sorted)
+  Forecast { validity, opening, changes: sorted }
 }
 
 pub fn Forecast.rolled(self, start: Time) -> Forecast {

@@ -41,3 +41,14 @@ test "ties" {
   expect roll([:gradual(span(5, 6), gale), :gradual(span(4, 6), breeze)], 6).opening.wind
     == "18012KT"
 }
+
+test "the lowest of many tied changes wins, wherever the others are written" {
+  count = each(2, 21, 200)
+  var changes = List<Change>()
+  for number in 1..=count {
+    changes.push(:gradual(span(number % 5, 6), Elements { wind: "{number.zero_pad(3)}10KT" }))
+    changes.push(:gradual(span(0, 1 + number % 5), gale))
+  }
+
+  expect roll(changes, 6).opening.wind == "{count.zero_pad(3)}10KT"
+}

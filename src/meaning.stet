@@ -89,3 +89,45 @@ pub spec fn lasting_words(change: Change, element: Element) -> Text? {
     :spell(_, _, _) => none
   }
 }
+
+// Whether the change at `first` takes effect before the one at `second`. Of two that end together,
+// a replacement comes after a gradual change, and otherwise the lower one comes last.
+pub spec fn is_overridden_by(written: [Change], first: Int, second: Int) -> Bool {
+  (one, other) = (written[first], written[second])
+  if ends_at(one) != ends_at(other) { return ends_at(one) < ends_at(other) }
+  if (one is :replacement(_, _)) == (other is :replacement(_, _)) { return first < second }
+  other is :replacement(_, _)
+}
+
+pub spec fn has_set(change: Change, element: Element, time: Int) -> Bool {
+  ends_at(change) <= time and lasting_words(change, element) is not none
+}
+
+// Whether the change at `at` is the last to have set the element by this time.
+pub spec fn decides(written: [Change], at: Int, element: Element, time: Int) -> Bool {
+  0 <= at < written.size
+    and has_set(written[at], element, time)
+    and every other in 0..written.size {
+      if other != at and has_set(written[other], element, time) {
+        is_overridden_by(written, other, at)
+      }
+    }
+}
+
+// Whether these are the element's prevailing words. Unlike `prevailing`, this takes the changes in
+// the order in which they're written, and sorts nothing.
+pub spec fn prevails(
+  said: Text,
+  element: Element,
+  opening: Conditions,
+  written: [Change],
+  time: Int,
+) -> Bool {
+  if every change in written { not has_set(change, element, time) } {
+    return said == words(opening, element)
+  }
+
+  any at in 0..written.size {
+    decides(written, at, element, time) and lasting_words(written[at], element) == said
+  }
+}
