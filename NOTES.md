@@ -27,7 +27,8 @@
 - A period includes its start but not its end, so one that ends at the new start has passed.
 - Changes take effect by their times, in whatever order they're written: an FM at its minute, and a
   BECMG at its end. An FM overrides a BECMG that ends with it. In any other tie, the lower one wins.
-- A change that lies outside the validity, even in part, is refused.
+- A change that lies outside the validity, even in part, is refused. A validity that ends at 3024
+  admits a change that ends at 0100, unless the draft names the 31st. Likewise for 2824 and 2924.
 - An end may be hour 24, and a start may not. A draft names no month, so a day such as the 31st is
   taken on trust.
 - The opening line and each FM have to give wind and visibility. Weather or cloud that an FM leaves

@@ -3,7 +3,7 @@ import ./codes
 import ./conditions { Conditions, Elements, Mistake }
 import ./forecast { Change, Forecast }
 import ./layout { Layout, Span, Word, end_sign }
-import ./times { Day, Period, Stamp }
+import ./times { Day, MonthLength, Period, Stamp }
 
 // Why a draft can't be read or rolled.
 pub data Problem { line_number: Int, message: Text }
@@ -14,6 +14,7 @@ pub data PeriodWord { at: Size, start: Stamp, end: Stamp }
 // A change as it's written. An FM has no period.
 pub data Group { change: Change, line_number: Int, words: Span, period: PeriodWord? }
 
+// A draft names no month, but its month has at least `shortest_month` days.
 pub data Draft {
   layout: Layout,
   station: Text,
@@ -21,10 +22,11 @@ pub data Draft {
   opening_words: Span,
   groups: List<Group>,
   forecast: Forecast,
+  shortest_month: MonthLength,
 }
 
 // `at` is the position of the next word to read.
-type Reader { words: [Word], at: Size = 0 }
+type Reader { words: [Word], at: Size = 0, shortest_month: MonthLength = 28 }
 
 pub fn read_draft(text: Str) -> Draft {
   layout = Layout.new(text)
@@ -39,13 +41,24 @@ pub fn read_draft(text: Str) -> Draft {
   opening_words = Span { from: opening_from, to: reader.at }
 
   var groups = List<Group>()
-  while not reader.is_at_end() { groups.push(reader.group(validity, first_day)) }
+  while not reader.is_at_end() { groups.push(reader.group(first_day)) }
   if reader.accept(end_sign) and reader.at < layout.words.size {
     fail reader.expected("only remarks after the =")
   }
 
+  // This has to wait until every day is read, since any of them can show that the month is longer.
+  for group in groups { reader.refuse_if_outside(group, validity) }
+
   forecast = Forecast.new(validity, opening, groups.map(group => group.change))
-  Draft { layout, station, validity: validity_word, opening_words, groups, forecast }
+  Draft {
+    layout,
+    station,
+    validity: validity_word,
+    opening_words,
+    groups,
+    forecast,
+    shortest_month: reader.shortest_month,
+  }
 }
 
 // This is empty after the last word.
@@ -100,6 +113,7 @@ fn Reader.station(edit self) -> Text {
 
 fn Reader.period_word(edit self) -> PeriodWord {
   (start, end) = times.parse_period(@next_word()) else fail @expected("a period such as 3018/0106")
+  @shortest_month = max(@shortest_month, max(start.day, end.day))
   @at += 1
   PeriodWord { at: @at - 1, start, end }
 }
@@ -136,35 +150,41 @@ fn Reader.conditions(edit self) -> Conditions {
   elements.complete() catch mistake { fail @mistake(from, mistake) }
 }
 
-fn Reader.group(edit self, validity: Period, first_day: Day) -> Group {
+fn Reader.group(edit self, first_day: Day) -> Group {
   from = @at
   (change, period) = if @next_word().starts_with("FM") {
-    (@replacement(validity, first_day), none)
+    (@replacement(first_day), none)
   } else {
-    @change_with_period(validity, first_day)
+    @change_with_period(first_day)
   }
 
   Group { change, line_number: @words[from].line_number, words: Span { from, to: @at }, period }
 }
 
-fn Reader.outside(self, at: Int) -> Problem {
-  @problem(at, "{@words[at].text} isn't within the forecast's validity")
+fn Reader.refuse_if_outside(self, group: Group, validity: Period) {
+  is_within = match group.change {
+    :replacement(time, _) => validity.has(time)
+    :gradual(period, _) | :spell(period, _, _) => validity.covers(period, @shortest_month)
+  }
+
+  at = group.period?.at else group.words.from
+  if not is_within {
+    fail @problem(at, "{@words[at].text} isn't within the forecast's validity")
+  }
 }
 
-fn Reader.replacement(edit self, validity: Period, first_day: Day) -> Change {
+fn Reader.replacement(edit self, first_day: Day) -> Change {
   digits = @next_word().trim_prefix("FM")
   stamp = times.parse_with_minutes(digits) else fail @expected("a time such as FM301830")
-  time = stamp.time(first_day)
-  if not validity.has(time) { fail @outside(@at) }
+  @shortest_month = max(@shortest_month, stamp.day)
   @at += 1
-  :replacement(time, @conditions())
+  :replacement(stamp.time(first_day), @conditions())
 }
 
-fn Reader.change_with_period(edit self, validity: Period, first_day: Day) -> (Change, PeriodWord?) {
+fn Reader.change_with_period(edit self, first_day: Day) -> (Change, PeriodWord?) {
   spell_kind: Text? = if @accept("BECMG") { none } else { @spell_kind() }
   word = @period_word()
   period = @period(word, first_day)
-  if not validity.covers(period) { fail @outside(word.at) }
   elements = @elements()
   match spell_kind {
     some(kind) => (:spell(period, kind, elements), word)

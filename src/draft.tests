@@ -66,3 +66,13 @@ test "a mistake in a change" {
   bad = each(BadChange.all)
   expect complaint(heading + bad.text) == "2: {bad.message}"
 }
+
+test "a change can't end at 0100 if the draft names a day after its validity's last" {
+  day = each(28..=30)
+  late = "\nTEMPO {day}22/0100 RA\n"
+  outside = "2: {day}22/0100 isn't within the forecast's validity"
+  expect complaint("EGLL {day}18/{day}24 24010KT CAVOK{late}") == "no complaint"
+  expect complaint("EGLL {day}18/{day + 1}00 24010KT CAVOK{late}") == outside
+  expect complaint("EGLL {day}18/{day}24 24010KT CAVOK{late}TEMPO {day}20/{day + 1}00 SN")
+    == outside
+}

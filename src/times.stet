@@ -8,6 +8,7 @@ const minutes_per_day = 24 * 60
 pub const minutes_per_month = 31 * minutes_per_day
 
 pub type Day = Int where 1 <= it <= 31
+pub type MonthLength = Int where 28 <= it <= 31
 type Hour = Int where 0 <= it <= 24
 type Minute = Int where 0 <= it <= 59
 
@@ -61,10 +62,14 @@ pub fn parse_period(text: Str) -> (Stamp, Stamp)? {
 
 pub fn Period.has(self, time: Time) -> Bool { @start <= time < @end }
 
-pub fn Period.covers(self, inner: Period) -> Bool {
-  // 3024 and 0100 are the same midnight if the month has 30 days, and likewise for 28 and 29.
-  may_end_month = @end % minutes_per_day == 0 and @end >= 28 * minutes_per_day
-  @has(inner.start) and (inner.end <= @end or (may_end_month and inner.end == minutes_per_month))
+// The midnight that ends a month can be written two ways, such as 3024 and 0100 if it has 30 days.
+// This gives both the same time, and leaves every other time as it is.
+pub fn in_month(time: Time, month_length: MonthLength) -> Time {
+  if time == month_length * minutes_per_day { minutes_per_month } else { time }
+}
+
+pub fn Period.covers(self, inner: Period, month_length: MonthLength) -> Bool {
+  @has(inner.start) and inner.end <= in_month(@end, month_length)
 }
 
 pub fn Period.earlier_by(self, minutes: Int) -> Period {
@@ -92,4 +97,26 @@ pub proof fn order_is_the_calendars(first_day: Day, month_length: Int, start: St
 
   claim (start.time(first_day) < other.time(first_day))
     == (real_minutes(start, first_day, month_length) < real_minutes(other, first_day, month_length))
+}
+
+// A period covers another just when it does on the real calendar.
+pub proof fn covering_is_the_calendars(
+  first_day: Day,
+  month_length: MonthLength,
+  outer: (Stamp, Stamp),
+  inner: (Stamp, Stamp),
+) {
+  require outer.0.hour < 24 and inner.0.hour < 24
+  require every stamp in [outer.0, outer.1, inner.0, inner.1] { stamp.day <= month_length }
+  require outer.0.time(first_day) < outer.1.time(first_day)
+  require inner.0.time(first_day) < inner.1.time(first_day)
+
+  claim Period { start: outer.0.time(first_day), end: outer.1.time(first_day) }.covers(
+    Period { start: inner.0.time(first_day), end: inner.1.time(first_day) },
+    month_length,
+  )
+    == (real_minutes(outer.0, first_day, month_length)
+        <= real_minutes(inner.0, first_day, month_length)
+      and real_minutes(inner.1, first_day, month_length)
+        <= real_minutes(outer.1, first_day, month_length))
 }

@@ -29,16 +29,21 @@ expect time_of("3124", 31) == time_of("0100", 31)
 
 test "a period covers those that lie within it" {
   validity = period_of("1506", "1612", 15)
-  expect validity.covers(validity)
-  expect not validity.covers(period_of("1505", "1508", 15))
-  expect not validity.covers(period_of("1610", "1613", 15))
-  expect not validity.covers(period_of("1610", "0100", 15))
+  expect validity.covers(validity, 28)
+  expect not validity.covers(period_of("1505", "1508", 15), 28)
+  expect not validity.covers(period_of("1610", "1613", 15), 28)
+  expect not validity.covers(period_of("1610", "0100", 15), 28)
 }
 
 test "the midnight that ends a month can be written either way" {
   day = each(28..=31)
-  expect period_of("{day}06", "{day}24", day).covers(period_of("{day}20", "0100", day))
-  expect period_of("{day}06", "0100", day).covers(period_of("{day}20", "{day}24", day))
-  expect not period_of("{day}06", "{day}24", day).covers(period_of("{day}20", "0101", day))
-  expect not period_of("{day}06", "{day}23", day).covers(period_of("{day}20", "0100", day))
+  expect period_of("{day}06", "{day}24", day).covers(period_of("{day}20", "0100", day), day)
+  expect period_of("{day}06", "0100", day).covers(period_of("{day}20", "{day}24", day), day)
+  expect not period_of("{day}06", "{day}24", day).covers(period_of("{day}20", "0101", day), day)
+  expect not period_of("{day}06", "{day}23", day).covers(period_of("{day}20", "0100", day), day)
+}
+
+test "a midnight doesn't end a month that has another day" {
+  day = each(28..=30)
+  expect not period_of("{day}06", "{day}24", day).covers(period_of("{day}20", "0100", day), day + 1)
 }
