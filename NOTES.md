@@ -8,6 +8,10 @@
 - **Does an FM cut short a period that's written above it, and runs across it?** That can be read both
   ways. A roll that would fold the FM in is refused while that period could still matter, and the
   forecaster is asked to end it at the FM.
+- **Should a draft be taken to be in the shortest month that fits it?** It isn't, since an outlook may
+  run for days. BECMGs that end at 0100 and, lower down, at 3024 are tied in a month of 30 days, and a
+  day apart in one of 31. A roll is refused if that would alter the new opening line, and the draft
+  names no later day that settles it. Likewise for 2824 and 2924.
 - **Does a gradual change prevail before its period ends?** It's taken not to. Until then the old
   conditions prevail, and the new ones are possible.
 

@@ -30,6 +30,24 @@ pub fn Conditions.altered_by(self, elements: Elements) -> Conditions {
   }
 }
 
+pub fn Conditions.get(self, element: Element) -> Str {
+  match element {
+    :wind => @wind
+    :visibility => @visibility
+    :weather => @weather
+    :cloud => @cloud
+  }
+}
+
+pub fn Elements.get(self, element: Element) -> Str? {
+  match element {
+    :wind => @wind
+    :visibility => @visibility
+    :weather => @weather
+    :cloud => @cloud
+  }
+}
+
 pub fn Conditions.text(self) -> Text {
   if @visibility == good_visibility and @weather == no_weather and @cloud == no_cloud {
     return "{@wind} CAVOK"

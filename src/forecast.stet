@@ -7,7 +7,7 @@ import ./meaning {
   decides, ends_at, has_set, is_in_order, is_overridden_by, lasting_words, may_precede, possible,
   prevailing, prevails, starts_at, words,
 }
-import ./times { Period, Time }
+import ./times { MonthLength, Period, Time }
 
 pub type Change =
   | replacement(Time, Conditions)  // FM
@@ -32,8 +32,17 @@ pub fn Change.has_passed(self, now: Time) -> Bool { @end() <= now }
 
 // Changes take effect in the order in which they end. A replacement overrides a gradual change that
 // ends as it begins.
-fn Change.rank(self) -> Int {
-  2 * @end() + if self is :replacement(_, _) { 1 } else { 0 }
+pub fn Change.rank(self, month_length: MonthLength = 31) -> Int {
+  2 * times.in_month(@end(), month_length) + if self is :replacement(_, _) { 1 } else { 0 }
+}
+
+// What the change sets an element to for good, if anything.
+pub fn Change.lasting(self, element: Element) -> Str? {
+  match self {
+    :replacement(_, after) => after.get(element)
+    :gradual(_, elements) => elements.get(element)
+    :spell(_, _, _) => none
+  }
 }
 
 // Cuts off the part of a period that's before `start`.

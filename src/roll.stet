@@ -1,4 +1,5 @@
 // Rolls the text of a draft forward, rewriting as few of its words as it can.
+import ./ambiguity
 import ./draft { Draft, PeriodWord, Problem, read_draft }
 import ./forecast { Change, Forecast }
 import ./layout { Span, Wording }
@@ -11,6 +12,7 @@ pub fn roll_text(text: Str, stamp: Stamp) -> Rolled {
   start = start_time(draft, stamp)
   refuse_ambiguity(draft, start)
   rolled = draft.forecast.rolled(start)
+  ambiguity.refuse_if_month_matters(draft, start, rolled.opening)
   new_text = rewrite(draft, rolled, stamp)
 
   // The old draft is about to be overwritten, so a slip in writing the new one has to stop the run.

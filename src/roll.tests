@@ -115,3 +115,47 @@ test "a period runs across the FM below it, even if one above it is as late" {
   text = across_fm("FM15{above} VRB02KT CAVOK BECMG")
   expect rolled(text, "1513") fails runs_across
 }
+
+// Two winds that are complete at midnight, with `more` below them.
+fn two_winds(day: Int, upper_end: Str, lower_end: Str, more: Str = "") -> Text {
+  """
+    EGLL {day}18/0124 24010KT 9999 SCT030
+    BECMG {day}22/{upper_end} 18005KT
+    BECMG {day}22/{lower_end} 30020KT
+    {more}
+    """
+}
+
+test "a roll is refused if the new opening line depends on the month's length" {
+  day = each(28..=30)
+  message = "whether this wind or the one on line 2 prevails depends on the month;"
+    + " end this change at 0100 if it has {day} days, or else at {day + 1}00"
+  expect rolled(two_winds(day, "0100", "{day}24"), each("0100", "0101")) fails Problem {
+    line_number: 3,
+    message,
+  }
+
+  // Either way of taking that advice settles it.
+  expect rolled(two_winds(day, "0100", "0100"), "0101") == "EGLL 0101/0124 30020KT 9999 SCT030\n"
+  expect rolled(two_winds(day, "0100", "{day + 1}00"), "0101")
+    == "EGLL 0101/0124 18005KT 9999 SCT030\n"
+}
+
+test "a month's last midnight is no obstacle when every month agrees" {
+  (text, opening) = each(
+    (two_winds(30, "3024", "0100"), "30020KT 9999 SCT030"),
+    (two_winds(31, "0100", "3124"), "30020KT 9999 SCT030"),
+    (two_winds(30, "0100", "3024", "TEMPO 3102/3104 RA"), "18005KT 9999 SCT030"),
+    (two_winds(30, "0100", "3024").replace("SCT030", "FM310200 VRB02KT CAVOK"), "18005KT CAVOK"),
+    (two_winds(30, "0100", "3024", "FM010000 VRB02KT CAVOK"), "VRB02KT CAVOK"),
+    (two_winds(30, "0100", "3024", "BECMG 0100/0101 VRB02KT"), "VRB02KT 9999 SCT030"),
+    (two_winds(30, "0100", "3024").replace("18005KT", "30020KT"), "30020KT 9999 SCT030"),
+    (two_winds(30, "0100", "3024").replace("18005KT", "4000"), "30020KT 4000 SCT030"),
+  )
+  expect rolled(text, "0101") == "EGLL 0101/0124 {opening}\n"
+}
+
+test "changes that end at a month's last midnight keep their order until then" {
+  expect rolled(two_winds(30, "0100", "3024"), "3023")
+    == "EGLL 3023/0124 24010KT 9999 SCT030\nBECMG 3023/0100 18005KT\nBECMG 3023/3024 30020KT\n"
+}

@@ -1,10 +1,10 @@
 // A forecast's times give a day of the month, but no month. This module puts them in order.
 //
-// It needs no calendar. A roll only compares times, and every time that it writes is one that it
-// was given, so each month can be laid out with room for 31 days. A shorter one leaves a gap that
-// nothing falls in.
+// A roll only compares times, and every time that it writes is one that it was given, so each month
+// can be laid out with room for 31 days. A shorter one leaves a gap that nothing falls in. The
+// month's length only matters to two ends that are on either side of that gap (`in_month`).
 
-const minutes_per_day = 24 * 60
+pub const minutes_per_day = 24 * 60
 pub const minutes_per_month = 31 * minutes_per_day
 
 pub type Day = Int where 1 <= it <= 31
