@@ -1,13 +1,28 @@
 // Refuses a roll that would settle something that the draft leaves open.
 import ./codes { Element }
 import ./conditions { Conditions }
-import ./draft { Draft, Group, Problem }
+import ./draft { Draft, Group, Problem, as_written, fit_month }
+import ./meaning { all_prevail, decides, has_set, prevails }
 import ./times { MonthLength, Time }
 
 // Returns the position of the group that has set the element last, as of `start`.
 fn last_to_set(groups: [Group], element: Element, start: Time, month_length: MonthLength) -> Size? {
+  proved require fit_month(groups, month_length)
+
+  claim match result {
+    some(at) => decides(as_written(groups), at, element, start, month_length)
+    none => every group in groups { not has_set(group.change, element, start) }
+  }
+
   var last: Size? = none, last_rank = 0
   for at, group in groups {
+    invariant match last {
+      some(found) => decides(as_written(groups)[..at], found, element, start, month_length)
+        and last_rank == groups[found].change.rank(month_length)
+      none => last_rank == 0
+        and every seen in groups[..at] { not has_set(seen.change, element, start) }
+    }
+
     change = group.change
     if change.has_passed(start)
         and change.lasting(element) is not none
@@ -23,6 +38,15 @@ fn last_to_set(groups: [Group], element: Element, start: Time, month_length: Mon
 // Changes that end at 3024 and at 0100 are tied if the month has 30 days, and a day apart if it has
 // 31. `opening` is the new opening line for a long month, and has to suit the shortest one too.
 pub fn refuse_if_month_matters(draft: Draft, start: Time, opening: Conditions) {
+  spec written = as_written(draft.groups)
+  proved require fit_month(draft.groups, draft.shortest_month)
+  proved require all_prevail(opening, draft.forecast.opening, written, start, 31)
+
+  // It's refused just when that line is wrong for some month that the draft could be in.
+  claim succeeds == every length in draft.shortest_month..=31 {
+    all_prevail(opening, draft.forecast.opening, written, start, length)
+  }
+
   days = draft.shortest_month
   for element in Element.all {
     at = last_to_set(draft.groups, element, start, days) else continue

@@ -3,7 +3,8 @@ import ./codes
 import ./conditions { Conditions, Elements, Mistake }
 import ./forecast { Change, Forecast }
 import ./layout { Layout, Span, Word, end_sign }
-import ./times { Day, MonthLength, Period, Stamp }
+import ./meaning { all_prevail, ends_at, prevailing }
+import ./times { Day, MonthLength, Period, Stamp, is_in_gap }
 
 // Why a draft can't be read or rolled.
 pub data Problem { line_number: Int, message: Text }
@@ -28,7 +29,32 @@ pub data Draft {
 // `at` is the position of the next word to read.
 type Reader { words: [Word], at: Size = 0, shortest_month: MonthLength = 28 }
 
+pub spec fn as_written(groups: [Group]) -> [Change] { groups.map(group => group.change) }
+
+pub spec fn fit_month(groups: [Group], days: Int) -> Bool {
+  every group in groups { not is_in_gap(ends_at(group.change), days) }
+}
+
 pub fn read_draft(text: Str) -> Draft {
+  claim if succeeds { fit_month(result.groups, result.shortest_month) }
+
+  // The forecast has the groups' changes, and says what they do.
+  claim if succeeds {
+    is_permutation(result.forecast.changes, as_written(result.groups))
+  }
+
+  claim if succeeds {
+    every time: Int {
+      all_prevail(
+        prevailing(result.forecast.opening, result.forecast.changes, time),
+        result.forecast.opening,
+        as_written(result.groups),
+        time,
+        31,
+      )
+    }
+  }
+
   layout = Layout.new(text)
   var reader = Reader { words: layout.words }
   station = reader.station()
@@ -41,7 +67,12 @@ pub fn read_draft(text: Str) -> Draft {
   opening_words = Span { from: opening_from, to: reader.at }
 
   var groups = List<Group>()
-  while not reader.is_at_end() { groups.push(reader.group(first_day)) }
+  while not reader.is_at_end() {
+    invariant fit_month(groups, reader.shortest_month)
+
+    groups.push(reader.group(first_day))
+  }
+
   if reader.accept(end_sign) and reader.at < layout.words.size {
     fail reader.expected("only remarks after the =")
   }
@@ -151,6 +182,9 @@ fn Reader.conditions(edit self) -> Conditions {
 }
 
 fn Reader.group(edit self, first_day: Day) -> Group {
+  claim @shortest_month >= old @shortest_month
+  claim if succeeds { not is_in_gap(ends_at(result.change), @shortest_month) }
+
   from = @at
   (change, period) = if @next_word().starts_with("FM") {
     (@replacement(first_day), none)

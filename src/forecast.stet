@@ -4,8 +4,8 @@ part proofs/forecast
 import ./codes { Element }
 import ./conditions { Conditions, Elements }
 import ./meaning {
-  decides, ends_at, has_set, is_in_order, is_overridden_by, lasting_words, may_precede, possible,
-  prevailing, prevails, starts_at, words,
+  all_prevail, decides, ends_at, has_set, is_in_order, is_overridden_by, lasting_words, may_precede,
+  possible, prevailing, prevails, starts_at, words,
 }
 import ./times { MonthLength, Period, Time }
 
@@ -85,17 +85,10 @@ pub fn Forecast.new(validity: Period, take opening: Conditions, changes: [Change
   claim result.validity == validity and result.opening == old opening
   claim is_permutation(result.changes, changes)
 
-  // What prevails once they're sorted is what prevails as they're written, ties included.
+  // What prevails once they're sorted is what prevails as they're written, ties included, in a
+  // month of 31 days. src/ambiguity.stet deals with shorter ones.
   claim every time: Int {
-    every element: Element {
-      prevails(
-        words(prevailing(result.opening, result.changes, time), element),
-        element,
-        result.opening,
-        changes,
-        time,
-      )
-    }
+    all_prevail(prevailing(result.opening, result.changes, time), result.opening, changes, time, 31)
   }
 
   order = order_of_effect(changes)

@@ -3,6 +3,7 @@
 import ./codes { Element }
 import ./conditions { Conditions, Elements }
 import ./forecast { Change }
+import ./times { on_calendar }
 
 pub spec fn starts_at(change: Change) -> Int {
   match change {
@@ -90,11 +91,13 @@ pub spec fn lasting_words(change: Change, element: Element) -> Text? {
   }
 }
 
-// Whether the change at `first` takes effect before the one at `second`. Of two that end together,
-// a replacement comes after a gradual change, and otherwise the lower one comes last.
-pub spec fn is_overridden_by(written: [Change], first: Int, second: Int) -> Bool {
+// Whether the change at `first` takes effect before the one at `second`, in a month of this many
+// days. Of two that end together, a replacement comes after a gradual change, and otherwise the
+// lower one comes last.
+pub spec fn is_overridden_by(written: [Change], first: Int, second: Int, days: Int) -> Bool {
   (one, other) = (written[first], written[second])
-  if ends_at(one) != ends_at(other) { return ends_at(one) < ends_at(other) }
+  (one_ends, other_ends) = (on_calendar(ends_at(one), days), on_calendar(ends_at(other), days))
+  if one_ends != other_ends { return one_ends < other_ends }
   if (one is :replacement(_, _)) == (other is :replacement(_, _)) { return first < second }
   other is :replacement(_, _)
 }
@@ -104,30 +107,42 @@ pub spec fn has_set(change: Change, element: Element, time: Int) -> Bool {
 }
 
 // Whether the change at `at` is the last to have set the element by this time.
-pub spec fn decides(written: [Change], at: Int, element: Element, time: Int) -> Bool {
+pub spec fn decides(written: [Change], at: Int, element: Element, time: Int, days: Int) -> Bool {
   0 <= at < written.size
     and has_set(written[at], element, time)
     and every other in 0..written.size {
       if other != at and has_set(written[other], element, time) {
-        is_overridden_by(written, other, at)
+        is_overridden_by(written, other, at, days)
       }
     }
 }
 
-// Whether these are the element's prevailing words. Unlike `prevailing`, this takes the changes in
-// the order in which they're written, and sorts nothing.
+// Whether `now` has the element's prevailing words at this time, in a month of this many days.
+// Unlike `prevailing`, this takes the changes in the order in which they're written.
 pub spec fn prevails(
-  said: Text,
+  now: Conditions,
   element: Element,
   opening: Conditions,
   written: [Change],
   time: Int,
+  days: Int,
 ) -> Bool {
   if every change in written { not has_set(change, element, time) } {
-    return said == words(opening, element)
+    return words(now, element) == words(opening, element)
   }
 
   any at in 0..written.size {
-    decides(written, at, element, time) and lasting_words(written[at], element) == said
+    decides(written, at, element, time, days)
+      and lasting_words(written[at], element) == words(now, element)
   }
+}
+
+pub spec fn all_prevail(
+  now: Conditions,
+  opening: Conditions,
+  written: [Change],
+  time: Int,
+  days: Int,
+) -> Bool {
+  every element: Element { prevails(now, element, opening, written, time, days) }
 }

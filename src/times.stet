@@ -99,6 +99,35 @@ pub proof fn order_is_the_calendars(first_day: Day, month_length: Int, start: St
     == (real_minutes(start, first_day, month_length) < real_minutes(other, first_day, month_length))
 }
 
+// Where a time falls once the gap after a short month is closed.
+pub spec fn on_calendar(time: Int, month_length: Int) -> Int {
+  if time >= minutes_per_month { time - (31 - month_length) * minutes_per_day } else { time }
+}
+
+pub spec fn is_in_gap(time: Int, month_length: Int) -> Bool {
+  month_length * minutes_per_day < time < minutes_per_month
+}
+
+// Any two times that the month has, even two ends, are as far apart as on the real calendar once
+// the gap is closed, and `in_month` puts them in that order.
+pub proof fn ends_follow_the_calendar(
+  first_day: Day,
+  month_length: MonthLength,
+  one: Stamp,
+  other: Stamp,
+) {
+  require one.day <= month_length and other.day <= month_length
+
+  spec distance =
+    real_minutes(other, first_day, month_length) - real_minutes(one, first_day, month_length)
+  claim on_calendar(other.time(first_day), month_length)
+      - on_calendar(one.time(first_day), month_length)
+    == distance
+  claim (in_month(one.time(first_day), month_length)
+      < in_month(other.time(first_day), month_length))
+    == (distance > 0)
+}
+
 // A period covers another just when it does on the real calendar.
 pub proof fn covering_is_the_calendars(
   first_day: Day,

@@ -7,7 +7,7 @@ spec fn is_order_of_effect(order: [Int], written: [Change]) -> Bool {
     and (every at in order { 0 <= at < written.size })
     and (every at in 0..written.size { order.count_of(at) == 1 })
     and every j in 0..order.size {
-      every i in 0..j { is_overridden_by(written, order[i], order[j]) }
+      every i in 0..j { is_overridden_by(written, order[i], order[j], 31) }
     }
 }
 
@@ -46,12 +46,12 @@ proof fn sorting_keeps_an_element(
   time: Int,
 ) {
   require is_order_of_effect(order, written), is_gathered(sorted, written, order)
-  claim prevails(words(prevailing(opening, sorted, time), element), element, opening, written, time)
+  claim prevails(prevailing(opening, sorted, time), element, opening, written, time, 31)
 
   the_last_to_set_prevails(opening, sorted, element, time)
   at = last_to_set(sorted, element, time)
   prove every other in 0..written.size { order.has(other) }
-  if at >= 0 { prove decides(written, order[at], element, time) }
+  if at >= 0 { prove decides(written, order[at], element, time, 31) }
 }
 
 proof fn sorting_keeps_what_prevails(
@@ -64,7 +64,7 @@ proof fn sorting_keeps_what_prevails(
   claim is_permutation(sorted, written)
   claim every time: Int {
     every element: Element {
-      prevails(words(prevailing(opening, sorted, time), element), element, opening, written, time)
+      prevails(prevailing(opening, sorted, time), element, opening, written, time, 31)
     }
   } by {
     sorting_keeps_an_element(opening, written, order, sorted, element, time)
