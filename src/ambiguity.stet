@@ -2,8 +2,74 @@
 import ./codes { Element }
 import ./conditions { Conditions }
 import ./draft { Draft, Group, Problem, as_written, fit_month }
-import ./meaning { all_prevail, decides, has_set, prevails }
+import ./forecast { Change }
+import ./meaning {
+  all_prevail, could_matter, crosses_folded_fm, decides, ends_at, has_set, is_fm_by, starts_at,
+}
 import ./times { MonthLength, Time }
+
+fn is_folded_fm(change: Change, start: Time) -> Bool {
+  change is :replacement(_, _) and change.has_passed(start)
+}
+
+// Some read an FM as cutting short the periods written above it, and some don't. Folding the FM in
+// would settle that for them, unless the period makes no difference from `start` on.
+pub fn refuse_if_fm_is_crossed(draft: Draft, start: Time) {
+  spec written = as_written(draft.groups)
+  proved require is_permutation(draft.forecast.changes, written)
+
+  claim fails == any at in 0..written.size {
+    crosses_folded_fm(written, at, start) and could_matter(written, at, start)
+  }
+
+  // In a draft that's accepted, such a period is never again under way, and nothing that it set
+  // ever prevails again. So cutting it short would alter nothing.
+  claim every at in 0..written.size {
+    if succeeds and crosses_folded_fm(written, at, start) {
+      ends_at(written[at]) <= start and every time: Int {
+        every element: Element { time < start or not decides(written, at, element, time, 31) }
+      }
+    }
+  }
+
+  last_fm = draft.forecast.changes.last_where(change => is_folded_fm(change, start)) else return
+  prove every change in written {
+    if is_fm_by(change, start) { ends_at(change) <= ends_at(last_fm) }
+  }
+
+  prove written.has(last_fm)
+
+  // The line and time of the latest FM that's folded in, among the groups below the current one.
+  var fm_line = 0, fm_time = 0
+  for at, group in reverse draft.groups {
+    invariant every below in at..written.size {
+      if is_fm_by(written[below], start) { starts_at(written[below]) <= fm_time }
+    }
+
+    invariant fm_time == 0 or any below in at..written.size {
+      is_fm_by(written[below], start) and starts_at(written[below]) == fm_time
+    }
+
+    invariant every below in at..written.size {
+      not (crosses_folded_fm(written, below, start) and could_matter(written, below, start))
+    }
+
+    change = group.change
+    matters_after = if change is :spell(_, _, _) { start } else { last_fm.end() }
+    if change.start() < fm_time and change.end() > matters_after {
+      fail Problem {
+        line_number: group.line_number,
+        message: "this period runs across the FM on line {fm_line}; end it there, and repeat it"
+          + " after the FM if it still applies",
+      }
+    }
+
+    if is_folded_fm(change, start) and change.start() >= fm_time {
+      fm_line = group.line_number
+      fm_time = change.start()
+    }
+  }
+}
 
 // Returns the position of the group that has set the element last, as of `start`.
 fn last_to_set(groups: [Group], element: Element, start: Time, month_length: MonthLength) -> Size? {

@@ -146,3 +146,22 @@ pub spec fn all_prevail(
 ) -> Bool {
   every element: Element { prevails(now, element, opening, written, time, days) }
 }
+
+pub spec fn is_fm_by(change: Change, time: Int) -> Bool {
+  change is :replacement(at, _) and at <= time
+}
+
+// Whether an FM that's written below the period at `at` falls inside it, and no later than `start`.
+pub spec fn crosses_folded_fm(written: [Change], at: Int, start: Int) -> Bool {
+  any below in at + 1..written.size {
+    is_fm_by(written[below], start)
+      and starts_at(written[at]) < starts_at(written[below]) < ends_at(written[at])
+  }
+}
+
+// A spell matters until it ends, and a gradual change until an FM has replaced it.
+pub spec fn could_matter(written: [Change], at: Int, start: Int) -> Bool {
+  end = ends_at(written[at])
+  if written[at] is :spell(_, _, _) { return end > start }
+  not any fm in written { is_fm_by(fm, start) and starts_at(fm) >= end }
+}

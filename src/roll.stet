@@ -1,7 +1,7 @@
 // Rolls the text of a draft forward, rewriting as few of its words as it can.
 import ./ambiguity
 import ./draft { Draft, PeriodWord, Problem, read_draft }
-import ./forecast { Change, Forecast }
+import ./forecast { Forecast }
 import ./layout { Span, Wording }
 import ./times { Stamp, Time, minutes_per_month }
 
@@ -10,7 +10,7 @@ pub data Rolled { text: Text, summary: Text }
 pub fn roll_text(text: Str, stamp: Stamp) -> Rolled {
   draft = read_draft(text)
   start = start_time(draft, stamp)
-  refuse_ambiguity(draft, start)
+  ambiguity.refuse_if_fm_is_crossed(draft, start)
   rolled = draft.forecast.rolled(start)
   ambiguity.refuse_if_month_matters(draft, start, rolled.opening)
   new_text = rewrite(draft, rolled, stamp)
@@ -43,35 +43,6 @@ fn start_time(draft: Draft, stamp: Stamp) -> Time {
   }
 
   start
-}
-
-fn is_folded_fm(change: Change, start: Time) -> Bool {
-  change is :replacement(_, _) and change.has_passed(start)
-}
-
-// Some read an FM as cutting short the periods written above it, and some don't. Folding the FM in
-// would settle that for them, unless the period makes no difference from `start` on.
-fn refuse_ambiguity(draft: Draft, start: Time) {
-  last_fm = draft.forecast.changes.last_where(change => is_folded_fm(change, start)) else return
-
-  // The line and time of the latest FM that's folded in, among the groups below the current one.
-  var fm_line = 0, fm_time = 0
-  for group in reverse draft.groups {
-    change = group.change
-    matters_after = if change is :spell(_, _, _) { start } else { last_fm.end() }
-    if change.start() < fm_time and change.end() > matters_after {
-      fail Problem {
-        line_number: group.line_number,
-        message: "this period runs across the FM on line {fm_line}; end it there, and repeat it"
-          + " after the FM if it still applies",
-      }
-    }
-
-    if is_folded_fm(change, start) and change.start() >= fm_time {
-      fm_line = group.line_number
-      fm_time = change.start()
-    }
-  }
 }
 
 fn period_text(start: Stamp, end: Stamp) -> Text { "{start.day_and_hour()}/{end.day_and_hour()}" }
