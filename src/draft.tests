@@ -1,3 +1,5 @@
+import ./samples { Calendar, Drawn, Sample, Whole }
+
 const heading = "TAF EGLL 301700Z 3018/0124 24010KT 9999 SCT030\n"
 
 // Reads a draft that has a mistake, and returns what the forecaster is told.
@@ -75,4 +77,44 @@ test "a change can't end at 0100 if the draft names a day after its validity's l
   expect complaint("EGLL {day}18/{day + 1}00 24010KT CAVOK{late}") == outside
   expect complaint("EGLL {day}18/{day}24 24010KT CAVOK{late}TEMPO {day}20/{day + 1}00 SN")
     == outside
+}
+
+fn conditions_of(whole: Whole) -> Conditions {
+  Conditions {
+    wind: whole.wind,
+    visibility: whole.visibility,
+    weather: whole.weather,
+    cloud: whole.cloud,
+  }
+}
+
+// A day before the first is in the next month, which begins on the 32nd.
+fn time_of(calendar: Calendar, step: Int, uses_hour_24: Bool = false) -> times.Time {
+  digits = calendar.end_text(step, uses_hour_24).to_int() else panic("a time isn't a number")
+  day = digits / 100
+  hour(if day < calendar.first_day() { day + 31 } else { day }, digits % 100)
+}
+
+fn change_of(drawn: Drawn, calendar: Calendar) -> Change {
+  start = time_of(calendar, drawn.first_step())
+  period = Period { start, end: time_of(calendar, drawn.end_step(), drawn.uses_hour_24) }
+  match drawn.kind {
+    :from => :replacement(start + if drawn.half_past { 30 } else { 0 }, conditions_of(drawn.whole))
+    :becoming => :gradual(period, drawn.part.elements())
+    else => :spell(period, drawn.kind.keyword, drawn.part.elements())
+  }
+}
+
+// The check before saving relies on this reader, so it can't notice a slip in it.
+test "a draft is read as exactly what it was written from" (sample: Sample) {
+  calendar = sample.calendar
+  written = sample.written()
+  draft = read_draft(written.text)
+  expect draft.station == "EGLL"
+  expect draft.forecast.validity
+    == Period { start: time_of(calendar, 0), end: time_of(calendar, samples.steps_valid) }
+  expect draft.forecast.opening == conditions_of(sample.opening)
+  expect draft.groups.map(group => group.change)
+    == sample.changes.map(drawn => change_of(drawn, calendar))
+  expect draft.layout.remarks().map(remark => "{remark}") == written.remarks
 }

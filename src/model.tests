@@ -2,38 +2,7 @@
 // and a real calendar, and calls nothing of the program's but `roll_text`.
 import ./draft { Problem }
 import ./roll { roll_text }
-import ./times { Stamp }
-
-const steps_valid = 12
-
-type Step = Int where 0 <= it < steps_valid
-type MonthLength = Int where 28 <= it <= 31
-type DaysLeft = Int where 0 <= it <= 2
-
-// The forecast starts at 18:00, on the month's last day or just before. Its times are an hour
-// apart, or six hours if it's long.
-data Calendar { month_length: MonthLength, days_left: DaysLeft, is_long: Bool }
-
-fn Calendar.first_day(self) -> Int { @month_length - @days_left }
-
-fn Calendar.stamp(self, step: Int) -> Stamp {
-  hours = 18 + step * if @is_long { 6 } else { 1 }
-  day = @first_day() + hours / 24
-  Stamp { day: if day > @month_length { day - @month_length } else { day }, hour: hours % 24 }
-}
-
-fn Calendar.start_text(self, step: Int) -> Text {
-  stamp = @stamp(step)
-  "{stamp.day.zero_pad(2)}{stamp.hour.zero_pad(2)}"
-}
-
-fn Calendar.end_text(self, step: Int, uses_hour_24: Bool = false) -> Text {
-  if uses_hour_24 and @stamp(step).hour == 0 {
-    "{@stamp(step - 1).day.zero_pad(2)}24"
-  } else {
-    @start_text(step)
-  }
-}
+import ./samples { Calendar, Kind, Sample, Step, steps_valid }
 
 // A month in which a draft can be read.
 data Month { first_day: Int, length: Int }
@@ -63,103 +32,56 @@ fn names_day(text: Str, day: Int) -> Bool {
   })
 }
 
-table Kind | keyword: Str {
-  from     | "FM"
-  becoming | "BECMG"
-  tempo    | "TEMPO"
-  chance   | "PROB30"
-}
-
-table Whole | text: Str {
-  fair      | "24010KT 9999 SCT030"
-  clear     | "VRB02KT CAVOK"
-  wet       | "18020KT 4000 -RA BR SCT008 BKN015"
-  fog       | "00000KT 0200 FG"
-}
-
-table Part | text: Str {
-  gale     | "30035KT"
-  calm     | "00000KT"
-  murk     | "1500"
-  snow     | "SN"
-  clearing | "9999 NSW"
-  lowering | "OVC004"
-  clear    | "CAVOK"
-  storm    | "VRB30KT 0800 +TSRA BKN010CB"
-}
-
-table Separator | text: Str {
-  same_line     | " "
-  new_line      | "\n  "
-  remark        | " RMK TEMPO as before\r\n"
-  comment       | "\n# checked\n"
-}
-
-data Drawn {
-  kind: Kind,
-  steps: (Step, Step),
-  uses_hour_24: Bool,
-  half_past: Bool,
-  whole: Whole,
-  part: Part,
-  separator: Separator,
-}
-
-fn draft_text(calendar: Calendar, opening: Whole, groups: [Drawn]) -> Text {
-  var text = "EGLL {calendar.start_text(0)}/{calendar.end_text(steps_valid)} {opening.text}"
-  for group in groups {
-    (one, other) = group.steps
-    start = calendar.start_text(min(one, other))
-    end = calendar.end_text(max(one, other) + 1, group.uses_hour_24)
-    text.add(group.separator.text)
-    text.add(
-      if group.kind is :from {
-        "FM{start}{if group.half_past { "30" } else { "00" }} {group.whole.text}"
-      } else {
-        "{group.kind.keyword} {start}/{end} {group.part.text}"
-      }
-    )
-  }
-
-  text
-}
-
 // The words for each element. The opening line is read as an FM at the start of the validity.
 data Said { kind: Kind, start: Int, end: Int, elements: Map<Text, Text> }
 
-fn remark_at(line: Str) -> Int { line.find_bytes("RMK") else line.find('#') else line.size }
+fn lines_in(text: Str) -> List<Text> { text.replace("\r", "\n").lines().map(line => "{line}") }
+
+fn remark_at(line: Str) -> Int {
+  min(line.find_bytes("RMK") else line.size, line.find('#') else line.size)
+}
 
 fn remarks_in(text: Str) -> List<Text> {
-  text.lines().map(line => "{line[remark_at(line)..]}").filter(remark => not remark.is_empty())
+  lines_in(text).map(line => "{line[remark_at(line)..]}").filter(remark => not remark.is_empty())
 }
 
-fn element_name(word: Str) -> Str {
-  if word.ends_with("KT") { return "wind" }
-  if word.to_int() is not none { return "visibility" }
-  if word.first_bytes(3) is "SCT" | "BKN" | "OVC" | "NSC" { "cloud" } else { "weather" }
+fn code_in(text: Str) -> Text {
+  lines_in(text).map(line => line[..remark_at(line)]).join(" ")
 }
-
-fn code_in(text: Str) -> Text { text.lines().map(line => line[..remark_at(line)]).join(" ") }
 
 fn is_period(word: Str) -> Bool { word.size == 9 and word[4] == '/' }
 
+// The whole miles of 1 1/2SM are a number, and so are taken for visibility too.
+fn element_name(word: Str) -> Str {
+  if ["KT", "MPS", "KMH"].any(unit => word.ends_with(unit)) { return "wind" }
+  if word.to_int() is not none or word.ends_with("SM") { return "visibility" }
+  is_cloud = ["FEW", "SCT", "BKN", "OVC", "VV", "NSC", "SKC"].any(start => word.starts_with(start))
+  if is_cloud { "cloud" } else { "weather" }
+}
+
 fn read_groups(month: Month, text: Str) -> List<Said> {
-  code = code_in(text).replace("CAVOK", "9999 NSW NSC")
-  var groups = List<Said>()
+  code = code_in(text).replace("CAVOK", "9999 NSW NSC").replace("=", "")
+  var groups = List<Said>(), keywords = List<Text>()
   for word in code.words() {
-    if word == "EGLL" or word.starts_with("FM") {
-      time = if word == "EGLL" { 0 } else { month.minutes(word[2..]) }
+    if word.starts_with("FM") or (groups.is_empty() and is_period(word)) {
+      time = month.minutes(word.trim_prefix("FM").cut('/').0)
       groups.push(Said { kind: :from, start: time, end: time, elements: Map() })
-    } else if Kind.all.first_where(kind => kind.keyword == word) is some(kind) {
-      groups.push(Said { kind, start: 0, end: 0, elements: Map() })
-    } else {
-      edit group = groups[groups.size - 1]
-      if word.cut('/') is (start, some(end)) {
-        group.start = month.minutes(start)
-        group.end = if group.kind is :from { group.start } else { month.minutes(end) }
-      } else {
-        group.elements.get_or_insert(element_name(word), "").add(" {word}")
-      }
+    } else if is_period(word) {
+      keyword = keywords.join(" ")
+      kind =
+        Kind.all.first_where(kind => kind.keyword == keyword) else panic("a period has no kind")
+      groups.push(Said {
+        kind,
+        start: month.minutes(word[..4]),
+        end: month.minutes(word[5..]),
+        elements: Map(),
+      })
+
+      keywords.clear()
+    } else if word is "BECMG" | "TEMPO" | "INTER" | "PROB30" | "PROB40" {
+      keywords.push(word)
+    } else if not groups.is_empty() {
+      groups[groups.size - 1].elements.get_or_insert(element_name(word), "").add(" {word}")
     }
   }
 
@@ -269,7 +191,11 @@ fn check_roll(calendar: Calendar, text: Str, step: Step) {
     )
   }
 
-  expect rolled.text.starts_with("EGLL {start}/{calendar.end_text(steps_valid)} ")
+  // All that's above the validity is kept, and so is the = if there is one.
+  end = calendar.end_text(steps_valid)
+  above = text.cut_text("{calendar.start_text(0)}/{end}").0
+  expect rolled.text.starts_with("{above}{start}/{end}")
+  expect code_in(rolled.text).trim().cut('=').1 == code_in(text).trim().cut('=').1
   expect remarks_in(rolled.text) == remarks_in(text)
 }
 
@@ -283,12 +209,10 @@ fn expect_same_weather(before: [Said], after: [Said], start: Int) {
 }
 
 test "every remaining hour has the same weather as before, unless the draft is ambiguous" (
-  calendar: Calendar,
-  opening: Whole,
-  drawn: List<Drawn>,
+  sample: Sample,
   step: Step,
 ) {
-  check_roll(calendar, draft_text(calendar, opening, drawn), step)
+  check_roll(sample.calendar, sample.written().text, step)
 }
 
 // Generated drafts seldom have three changes that touch or tie, so this tries them all.
@@ -309,13 +233,9 @@ test "so does every draft of three changes around a month's last midnight" {
   }
 }
 
-test "rolling in two steps says the same as rolling in one" (
-  calendar: Calendar,
-  opening: Whole,
-  drawn: List<Drawn>,
-  steps: (Step, Step),
-) {
-  text = draft_text(calendar, opening, drawn)
+test "rolling in two steps says the same as rolling in one" (sample: Sample, steps: (Step, Step)) {
+  calendar = sample.calendar
+  text = sample.written().text
   early = calendar.stamp(min(steps.0, steps.1))
   late = calendar.stamp(max(steps.0, steps.1))
   month = Month { first_day: calendar.first_day(), length: calendar.month_length }
@@ -328,14 +248,13 @@ test "rolling in two steps says the same as rolling in one" (
 }
 
 test "a damaged draft is rolled or refused, and never crashes the program" (
-  drawn: List<Drawn>,
+  sample: Sample,
   position: u16,
   new_byte: u8?,
   step: Step,
 ) {
-  calendar = Calendar { month_length: 30, days_left: 0, is_long: false }
-  var bytes = draft_text(calendar, :wet, drawn).into_bytes()
+  var bytes = sample.written().text.into_bytes()
   at = Int(position) % bytes.size
   if new_byte is some(byte) { bytes[at] = byte } else { bytes.truncate(at) }
-  _ = roll_text(bytes.utf8_lossy(), calendar.stamp(step)) catch Problem(_) { return }
+  _ = roll_text(bytes.utf8_lossy(), sample.calendar.stamp(step)) catch Problem(_) { return }
 }
