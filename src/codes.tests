@@ -43,3 +43,75 @@ test "a near miss is nothing" {
   )
   expect element_of(word) is none
 }
+
+// Every form of word but weather's, spelled out, with 0 for any digit.
+fn all_forms() -> Map<Text, Element> {
+  var forms = Map<Text, Element>()
+  for direction in ["000", "VRB"] {
+    for speed in ["00", "000", "P00"] {
+      for gust in ["", "G00", "G000", "GP00"] {
+        for unit in ["KT", "MPS", "KMH"] { forms["{direction}{speed}{gust}{unit}"] = :wind }
+      }
+    }
+  }
+
+  for form in ["0000", "0SM", "00SM", "P0SM", "0/0SM", "0/00SM", "M0/0SM", "0 0/0SM"] {
+    forms[form] = :visibility
+  }
+
+  for amount in ["FEW", "SCT", "BKN", "OVC", "VV"] {
+    for height in ["000", "///"] {
+      for cloud_type in ["", "CB", "TCU"] { forms["{amount}{height}{cloud_type}"] = :cloud }
+    }
+  }
+
+  for (word, element) in [("NSW", Element.weather), ("NSC", :cloud), ("SKC", :cloud)] {
+    forms[word] = element
+  }
+
+  forms
+}
+
+const known_forms = all_forms()
+
+const phenomena =
+  "BC BL BR DR DS DU DZ FC FG FU FZ GR GS HZ IC MI PL PO PR PY RA SA SG SH SN SQ SS TS UP VA"
+
+const alphabet = "ABCDEFGHIJKLMNOPQRSTUVWXYZ0123456789+-/ #="
+
+fn expected_element(word: Str) -> Element? {
+  for prefix in ["", "-", "+", "VC"] {
+    codes = word.strip_prefix(prefix) else continue
+    is_listed =
+      codes.bytes.chunks(2).all(code => phenomena.words().any(known => known.bytes == code))
+    if not codes.is_empty() and is_listed { return :weather }
+  }
+
+  known_forms.get(word.bytes.map(byte => if byte.is_digit() { '0' } else { byte }).utf8_lossy())
+}
+
+test "a word that's a slip away from a good one is taken for what it now is, or for nothing" {
+  for word in known_forms.keys() + ["-SHRA", "+TSRAGR", "VCFG"] {
+    for at in 0..=word.size {
+      (before, rest, after) = (word[..at], word[at..], word[min(at + 1, word.size)..])
+      var slips: List<Text> = ["{before}{after}"]
+      for char in alphabet.chars {
+        slips.extend(["{before}{char}{after}", "{before}{char}{rest}"])
+      }
+
+      for slip in slips {
+        expect (slip, element_of(slip)) == (slip, expected_element(slip))
+      }
+    }
+  }
+}
+
+test "only the listed pairs of letters are weather" {
+  prefix = each("", "-", "+", "VC", "SH")
+  for first in alphabet.chars {
+    for second in alphabet.chars {
+      word = "{prefix}{first}{second}"
+      expect (word, element_of(word)) == (word, expected_element(word))
+    }
+  }
+}
