@@ -49,6 +49,8 @@ fn is_visibility(word: Str) -> Bool {
 fn is_weather(word: Str) -> Bool {
   var codes = word.strip_prefix("-") else word.strip_prefix("+") else word.trim_prefix("VC")
   loop {
+    decreases codes.size
+
     code = weather_codes.first_where(code => codes.starts_with(code)) else return false
     codes = codes.trim_prefix(code)
     if codes.is_empty() { return true }
@@ -67,6 +69,9 @@ fn is_cloud_layer(word: Str) -> Bool {
 pub fn is_absence(word: Str) -> Bool { word is "NSW" | "NSC" | "SKC" }
 
 pub fn element_of(word: Str) -> Element? {
+  claim never panics
+  claim terminates
+
   if is_wind(word) { return :wind }
   if is_visibility(word) { return :visibility }
   if word == "NSW" or is_weather(word) { return :weather }

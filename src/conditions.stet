@@ -1,5 +1,6 @@
 // The weather that a group of a forecast describes, and how a change alters it.
 import ./codes { Element }
+import ./reading { gives, is_understood, joined }
 
 // The whole of the weather, with each element in the forecaster's own words. `weather` is NSW if
 // there's none, and `cloud` is empty if the forecaster didn't give it.
@@ -61,6 +62,12 @@ pub fn Conditions.text(self) -> Text {
 
 // Adds a word of a group, and fails if the group already says otherwise.
 pub fn Elements.add(edit self, word: Str) {
+  claim if succeeds {
+    is_understood(word) and every element: Element {
+      reading.named(self, element) == joined(reading.named(old self, element), gives(word, element))
+    }
+  }
+
   if word == "CAVOK" {
     @add_as(:visibility, good_visibility) catch _ { fail Mistake.conflict(:visibility, word) }
     @add_as(:weather, no_weather) catch _ { fail Mistake.conflict(:weather, word) }

@@ -4,6 +4,9 @@ import ./conditions { Conditions, Elements, Mistake }
 import ./forecast { Change, Forecast }
 import ./layout { Layout, Span, Word, end_sign }
 import ./meaning { all_prevail, ends_at, prevailing }
+import ./reading {
+  follow_on, is_kind_from, is_read_from, is_read_rightly, spell_out, spell_out_whole,
+}
 import ./times { Day, MonthLength, Period, Stamp, is_in_gap }
 
 // Why a draft can't be read or rolled.
@@ -28,6 +31,7 @@ pub data Draft {
 
 // `at` is the position of the next word to read.
 type Reader { words: [Word], at: Size = 0, shortest_month: MonthLength = 28 }
+  claim @at <= @words.size
 
 pub spec fn as_written(groups: [Group]) -> [Change] { groups.map(group => group.change) }
 
@@ -36,6 +40,10 @@ pub spec fn fit_month(groups: [Group], days: Int) -> Bool {
 }
 
 pub fn read_draft(text: Str) -> Draft {
+  claim if succeeds {
+    result.layout == Layout.new(text) and is_read_rightly(result)
+  }
+
   claim if succeeds { fit_month(result.groups, result.shortest_month) }
 
   // The forecast has the groups' changes, and says what they do.
@@ -66,9 +74,12 @@ pub fn read_draft(text: Str) -> Draft {
   opening = reader.conditions()
   opening_words = Span { from: opening_from, to: reader.at }
 
+  prove opening_words.from == validity_word.at + 1
   var groups = List<Group>()
   while not reader.is_at_end() {
     invariant fit_month(groups, reader.shortest_month)
+    invariant every group in groups { is_read_from(layout.words, first_day, group) }
+    invariant follow_on(groups, opening_words.to, reader.at)
 
     groups.push(reader.group(first_day))
   }
@@ -100,6 +111,8 @@ fn Reader.next_word(self) -> Str {
 fn Reader.is_at_end(self) -> Bool { @at == @words.size or @next_word() == end_sign }
 
 fn Reader.accept(edit self, word: Str) -> Bool {
+  proved require not word.is_empty()
+
   found = @next_word() == word
   if found { @at += 1 }
   found
@@ -133,6 +146,8 @@ fn is_station(word: Str) -> Bool {
 
 // Reads the heading, up to the validity.
 fn Reader.station(edit self) -> Text {
+  claim @words == old @words
+
   _ = @accept("TAF")
   _ = @accept("AMD") or @accept("COR")
   station = copy @next_word()
@@ -143,6 +158,12 @@ fn Reader.station(edit self) -> Text {
 }
 
 fn Reader.period_word(edit self) -> PeriodWord {
+  claim if succeeds {
+    result.at == old @at
+      and @at == result.at + 1
+      and times.parse_period(@words[result.at].text) == (result.start, result.end)
+  }
+
   (start, end) = times.parse_period(@next_word()) else fail @expected("a period such as 3018/0106")
   @shortest_month = max(@shortest_month, max(start.day, end.day))
   @at += 1
@@ -165,8 +186,12 @@ fn starts_group(word: Str) -> Bool {
 
 // Reads the rest of a group.
 fn Reader.elements(edit self) -> Elements {
+  claim if succeeds { spell_out(@words, old @at, @at, result) }
+
   var elements = Elements {}
   while not @is_at_end() and not starts_group(@next_word()) {
+    invariant spell_out(@words, old @at, @at, elements)
+
     elements.add(@next_word()) catch mistake { fail @mistake(@at, mistake) }
     @at += 1
   }
@@ -176,12 +201,20 @@ fn Reader.elements(edit self) -> Elements {
 }
 
 fn Reader.conditions(edit self) -> Conditions {
+  claim if succeeds { spell_out_whole(@words, old @at, @at, result) }
+
   from = @at
   elements = @elements()
   elements.complete() catch mistake { fail @mistake(from, mistake) }
 }
 
 fn Reader.group(edit self, first_day: Day) -> Group {
+  claim if succeeds {
+    is_read_from(@words, first_day, result)
+      and result.words.from == old @at
+      and result.words.to == @at
+  }
+
   claim @shortest_month >= old @shortest_month
   claim if succeeds { not is_in_gap(ends_at(result.change), @shortest_month) }
 
@@ -228,6 +261,8 @@ fn Reader.change_with_period(edit self, first_day: Day) -> (Change, PeriodWord?)
 
 // Reads TEMPO, INTER, a chance such as PROB30, or a chance and then one of the others.
 fn Reader.spell_kind(edit self) -> Text {
+  claim if succeeds { is_kind_from(@words, old @at, @at, result) }
+
   from = @at
   if codes.fits(@next_word(), "PROB##") { @at += 1 }
   _ = @accept("TEMPO") or @accept("INTER")

@@ -1,0 +1,136 @@
+// What a draft's words say. The claims on the reader are stated in these terms. They rely on
+// `codes.element_of` and on the parsers in src/times.stet, which are only tested.
+import ./codes { Element }
+import ./conditions { Conditions, Elements }
+import ./draft { Draft, Group, PeriodWord }
+import ./layout { Word }
+import ./times { Day, Period }
+
+pub spec fn is_understood(word: Str) -> Bool {
+  word == "CAVOK" or codes.element_of(word) is not none
+}
+
+// What one word says of an element, which is empty if it's about another.
+pub spec fn gives(word: Str, element: Element) -> [u8] {
+  if word != "CAVOK" {
+    return if codes.element_of(word) == element { word } else { "" }
+  }
+
+  match element {
+    :wind => ""
+    :visibility => "9999"
+    :weather => "NSW"
+    :cloud => "NSC"
+  }
+}
+
+pub spec fn joined(earlier: [u8]?, word: [u8]) -> [u8]? {
+  if word.size == 0 { return earlier }
+  if earlier is some(words) { words + " " + word } else { word }
+}
+
+pub spec fn named(elements: Elements, element: Element) -> [u8]? {
+  text = match element {
+    :wind => elements.wind
+    :visibility => elements.visibility
+    :weather => elements.weather
+    :cloud => elements.cloud
+  }
+
+  if text is some(words) { words.bytes } else { none }
+}
+
+// All that the words from one position up to another say of an element, in their order.
+pub spec fn said(words: [Word], from: Int, to: Int, element: Element) -> [u8]? {
+  decreases to - from
+
+  if not (0 <= from < to <= words.size) { return none }
+  joined(said(words, from, to - 1, element), gives(words[to - 1].text, element))
+}
+
+pub spec fn are_understood(words: [Word], from: Int, to: Int) -> Bool {
+  0 <= from <= to <= words.size and every at in from..to { is_understood(words[at].text) }
+}
+
+pub spec fn spell_out(words: [Word], from: Int, to: Int, elements: Elements) -> Bool {
+  are_understood(words, from, to)
+    and every element: Element { named(elements, element) == said(words, from, to, element) }
+}
+
+// Weather and cloud that are left out aren't inherited.
+pub spec fn spell_out_whole(words: [Word], from: Int, to: Int, whole: Conditions) -> Bool {
+  are_understood(words, from, to)
+    and said(words, from, to, :wind) == whole.wind.bytes
+    and said(words, from, to, :visibility) == whole.visibility.bytes
+    and (said(words, from, to, :weather) else "NSW") == whole.weather.bytes
+    and (said(words, from, to, :cloud) else "") == whole.cloud.bytes
+}
+
+pub spec fn is_period_from(
+  words: [Word],
+  word: PeriodWord,
+  first_day: Day,
+  period: Period,
+) -> Bool {
+  word.at < words.size
+    and times.parse_period(words[word.at].text) == (word.start, word.end)
+    and period.start == word.start.time(first_day)
+    and period.end == word.end.time(first_day)
+}
+
+// TEMPO, INTER, a chance, or a chance and then one of the others.
+pub spec fn is_kind_from(words: [Word], from: Int, to: Int, kind: Str) -> Bool {
+  if not (0 <= from < to <= words.size) { return false }
+  (first, last) = (words[from].text, words[to - 1].text)
+  is_chance = codes.fits(first, "PROB##")
+  is_temporary = last == "TEMPO" or last == "INTER"
+  (to == from + 1 and (is_chance or is_temporary) and kind == first)
+    or (to == from + 2
+      and is_chance
+      and is_temporary
+      and kind.bytes == first.bytes + " " + last.bytes)
+}
+
+// Whether the group's words, all of them, give its change's kind, times and elements.
+pub spec fn is_read_from(words: [Word], first_day: Day, group: Group) -> Bool {
+  (from, to) = (group.words.from, group.words.to)
+  if not (from < to <= words.size) { return false }
+  keyword = words[from].text
+  match group.change {
+    :replacement(at, after) => keyword.starts_with("FM")
+      and times.parse_with_minutes(keyword.trim_prefix("FM")) is some(stamp)
+      and at == stamp.time(first_day)
+      and spell_out_whole(words, from + 1, to, after)
+    :gradual(period, elements) => group.period is some(word)
+      and keyword == "BECMG"
+      and word.at == from + 1
+      and is_period_from(words, word, first_day, period)
+      and spell_out(words, word.at + 1, to, elements)
+    :spell(period, kind, elements) => group.period is some(word)
+      and is_kind_from(words, from, word.at, kind)
+      and is_period_from(words, word, first_day, period)
+      and spell_out(words, word.at + 1, to, elements)
+  }
+}
+
+// Whether each group begins where the last one ended, so that no word between is skipped.
+pub spec fn follow_on(groups: [Group], from: Int, to: Int) -> Bool {
+  last = groups.last() else return from == to
+  groups[0].words.from == from
+    and last.words.to == to
+    and every at in 1..groups.size { groups[at].words.from == groups[at - 1].words.to }
+}
+
+// Whether every word from the validity on is accounted for, apart from a final =.
+pub spec fn is_read_rightly(draft: Draft) -> Bool {
+  words = draft.layout.words
+  first_day = draft.validity.start.day
+  opening = draft.opening_words
+  is_period_from(words, draft.validity, first_day, draft.forecast.validity)
+    and opening.from == draft.validity.at + 1
+    and spell_out_whole(words, opening.from, opening.to, draft.forecast.opening)
+    and (every group in draft.groups { is_read_from(words, first_day, group) })
+    and (follow_on(draft.groups, opening.to, words.size)
+      or (words[words.size - 1].text == "="
+        and follow_on(draft.groups, opening.to, words.size - 1)))
+}
