@@ -3,9 +3,10 @@ import ./codes
 import ./conditions { Conditions, Elements, Mistake }
 import ./forecast { Change, Forecast }
 import ./layout { Layout, Span, Word, end_sign }
-import ./meaning { all_prevail, ends_at, prevailing }
+import ./meaning { all_prevail, ends_at, lies_within, prevailing }
 import ./reading {
-  follow_on, is_kind_from, is_read_from, is_read_rightly, spell_out, spell_out_whole,
+  follow_on, has_month_of, names_day, is_kind_from, is_read_from, is_read_rightly, spell_out,
+  spell_out_whole,
 }
 import ./times { Day, MonthLength, Period, Stamp, is_in_gap }
 
@@ -44,7 +45,13 @@ pub fn read_draft(text: Str) -> Draft {
     result.layout == Layout.new(text) and is_read_rightly(result)
   }
 
-  claim if succeeds { fit_month(result.groups, result.shortest_month) }
+  // No month is ruled out without cause, and in the shortest, each change is within the validity.
+  claim if succeeds {
+    days = result.shortest_month
+    has_month_of(result.layout.words, result.validity, result.groups, days)
+      and fit_month(result.groups, days)
+      and every group in result.groups { lies_within(group.change, result.forecast.validity, days) }
+  }
 
   // The forecast has the groups' changes, and says what they do.
   claim if succeeds {
@@ -78,6 +85,8 @@ pub fn read_draft(text: Str) -> Draft {
   var groups = List<Group>()
   while not reader.is_at_end() {
     invariant fit_month(groups, reader.shortest_month)
+      and not is_in_gap(validity.end, reader.shortest_month)
+    invariant has_month_of(layout.words, validity_word, groups, reader.shortest_month)
     invariant every group in groups { is_read_from(layout.words, first_day, group) }
     invariant follow_on(groups, opening_words.to, reader.at)
 
@@ -89,7 +98,13 @@ pub fn read_draft(text: Str) -> Draft {
   }
 
   // This has to wait until every day is read, since any of them can show that the month is longer.
-  for group in groups { reader.refuse_if_outside(group, validity) }
+  for at, group in groups {
+    invariant every checked in groups[..at] {
+      lies_within(checked.change, validity, reader.shortest_month)
+    }
+
+    reader.refuse_if_outside(group, validity)
+  }
 
   forecast = Forecast.new(validity, opening, groups.map(group => group.change))
   Draft {
@@ -146,7 +161,7 @@ fn is_station(word: Str) -> Bool {
 
 // Reads the heading, up to the validity.
 fn Reader.station(edit self) -> Text {
-  claim @words == old @words
+  claim @words == old @words and @shortest_month == old @shortest_month
 
   _ = @accept("TAF")
   _ = @accept("AMD") or @accept("COR")
@@ -216,6 +231,10 @@ fn Reader.group(edit self, first_day: Day) -> Group {
   }
 
   claim @shortest_month >= old @shortest_month
+  claim if succeeds {
+    @shortest_month == old @shortest_month or names_day(@words, result, @shortest_month)
+  }
+
   claim if succeeds { not is_in_gap(ends_at(result.change), @shortest_month) }
 
   from = @at

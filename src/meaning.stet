@@ -3,7 +3,7 @@
 import ./codes { Element }
 import ./conditions { Conditions, Elements }
 import ./forecast { Change }
-import ./times { on_calendar }
+import ./times { Period, on_calendar }
 
 pub spec fn starts_at(change: Change) -> Int {
   match change {
@@ -164,4 +164,9 @@ pub spec fn could_matter(written: [Change], at: Int, start: Int) -> Bool {
   end = ends_at(written[at])
   if written[at] is :spell(_, _, _) { return end > start }
   not any fm in written { is_fm_by(fm, start) and starts_at(fm) >= end }
+}
+
+pub spec fn lies_within(change: Change, validity: Period, days: Int) -> Bool {
+  validity.start <= starts_at(change) < validity.end
+    and on_calendar(ends_at(change), days) <= on_calendar(validity.end, days)
 }

@@ -134,3 +134,17 @@ pub spec fn is_read_rightly(draft: Draft) -> Bool {
       or (words[words.size - 1].text == "="
         and follow_on(draft.groups, opening.to, words.size - 1)))
 }
+
+spec fn has_day(word: PeriodWord, day: Int) -> Bool { word.start.day == day or word.end.day == day }
+
+pub spec fn names_day(words: [Word], group: Group, day: Int) -> Bool {
+  if group.period is some(word) { return has_day(word, day) }
+  group.words.from < words.size
+    and times.parse_with_minutes(words[group.words.from].text.trim_prefix("FM")) is some(stamp)
+    and stamp.day == day
+}
+
+// Whether the draft shows that its month has this many days or more.
+pub spec fn has_month_of(words: [Word], validity: PeriodWord, groups: [Group], days: Int) -> Bool {
+  days == 28 or has_day(validity, days) or any group in groups { names_day(words, group, days) }
+}
