@@ -1,5 +1,7 @@
 // Splits a draft into coded words and remarks, and puts it together again with some words changed.
 // Whatever isn't changed comes back byte for byte.
+part proofs/layout
+
 import ./codes
 
 const blank = ascii_set(" \t")
@@ -34,10 +36,62 @@ fn first_word(text: Str) -> Str {
   text[..from + size]
 }
 
+// A line's words as they're written, each after its gap.
+spec fn code_of(words: [Word]) -> [u8] { words.flat_map(word => word.gap.bytes + word.text.bytes) }
+
+spec fn source_of(lines: [Line], words: [Word]) -> [u8] {
+  line = lines.last() else return []
+  code = if line.words.to <= words.size {
+    code_of(words[line.words.from..line.words.to])
+  } else {
+    []
+  }
+
+  source_of(lines[..lines.size - 1], words)
+    + line.indent.bytes
+    + code
+    + line.tail.bytes
+    + line.ending.bytes
+}
+
+spec fn is_space(bytes: [u8]) -> Bool {
+  every byte in bytes { byte == ' ' or byte == '\t' }
+}
+
+spec fn is_code(word: Word) -> Bool {
+  is_space(word.gap) and word.text != "" and word.text != "RMK" and word.text[0] != '#'
+}
+
+spec fn is_remark(text: [u8]) -> Bool {
+  text.starts_with("#")
+    or text == "RMK"
+    or (text.starts_with("RMK") and text[3] is ' ' | '\t' | '=')
+}
+
+spec fn is_whole_line(line: Line) -> Bool {
+  is_space(line.indent)
+    and (every byte in line.tail.bytes { byte != '\r' and byte != '\n' })
+    and (every byte in line.ending.bytes { byte == '\r' or byte == '\n' })
+    and (line.remark() == "" or is_remark(line.remark()))
+}
+
 pub fn Layout.new(text: Str) -> Layout {
+  // Every byte is in a word, a remark or the space between. A remark is never taken for words, nor
+  // words for a remark.
+  claim result.mark.bytes + source_of(result.lines, result.words) == text.bytes
+  claim every word in result.words { is_code(word) }
+  claim every line in result.lines { is_whole_line(line) }
+
   mark = if text.starts_with(byte_order_mark) { byte_order_mark } else { "" }
   var layout = Layout { mark, lines: [], words: [] }, rest = text.trim_prefix(mark)
   while not rest.is_empty() {
+    invariant layout.mark == mark
+      and mark.bytes + source_of(layout.lines, layout.words) + rest.bytes == text.bytes
+    invariant every word in layout.words { is_code(word) }
+    invariant every line in layout.lines {
+      is_whole_line(line) and line.words.to <= layout.words.size
+    }
+
     size = rest.find_in(line_break) else rest.size
     ending = if rest[size..].starts_with("\r\n") { "\r\n" } else { rest[size..].first_bytes(1) }
     layout.add_line(rest[..size], ending)
@@ -48,10 +102,27 @@ pub fn Layout.new(text: Str) -> Layout {
 }
 
 fn Layout.add_line(edit self, text: Str, ending: Str) {
+  proved require every line in @lines { line.words.to <= @words.size }
+  proved require every byte in text.bytes { byte != '\r' and byte != '\n' }
+  proved require every byte in ending.bytes { byte == '\r' or byte == '\n' }
+
+  claim @mark == old @mark
+  claim source_of(@lines, @words) == old source_of(@lines, @words) + text.bytes + ending.bytes
+  claim (old @words).is_prefix_of(@words)
+    and every word in @words[old @words.size..] { is_code(word) }
+  claim @lines.last() is some(line)
+    and @lines == old @lines + [line]
+    and is_whole_line(line)
+    and line.words.to == @words.size
+
   indent = text[..text.skip(0, blank)]
   from = @words.size
   var rest = text.trim_prefix(indent)
   loop {
+    invariant (old @words).is_prefix_of(@words) and every added in @words[from..] { is_code(added) }
+    invariant indent.bytes + code_of(@words[from..]) + rest.bytes == text.bytes
+    invariant every byte in rest.bytes { byte != '\r' and byte != '\n' }
+
     gap = rest[..rest.skip(0, blank)]
     word = first_word(rest[gap.size..])
     if word.is_empty() or starts_remark(word) { break }
@@ -59,12 +130,20 @@ fn Layout.add_line(edit self, text: Str, ending: Str) {
     rest = rest[gap.size + word.size..]
   }
 
+  proof later_words_are_ignored(@lines, old @words, @words)
   @lines.push(Line { indent, words: Span { from, to: @words.size }, tail: rest, ending })
 }
 
-fn Line.remark(self) -> Str { @tail[@tail.skip(0, blank)..] }
+fn Line.remark(self) -> Str {
+  claim @tail.ends_with(result) and is_space(@tail.bytes[..@tail.size - result.size])
+
+  @tail[@tail.skip(0, blank)..]
+}
 
 pub fn Layout.remarks(self) -> List<Str> {
+  claim every line in @lines { line.remark() == "" or result.has(line.remark()) }
+  claim result.size == @lines.count(line => line.remark() != "")
+
   @lines.map(line => line.remark()).filter(remark => not remark.is_empty())
 }
 
