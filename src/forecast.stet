@@ -4,8 +4,8 @@ part proofs/forecast
 import ./codes { Element }
 import ./conditions { Conditions, Elements }
 import ./meaning {
-  all_prevail, decides, ends_at, has_set, is_in_order, is_overridden_by, lasting_words, may_precede,
-  possible, prevailing, prevails, starts_at, words,
+  says_the_same, is_moved, all_prevail, decides, ends_at, has_set, is_in_order, is_overridden_by,
+  lasting_words, may_precede, possible, prevailing, prevails, starts_at, words,
 }
 import ./times { MonthLength, Period, Time }
 
@@ -159,11 +159,26 @@ pub fn Forecast.rolled(self, start: Time) -> Forecast {
 
 // Returns the same forecast, with its times counted from a later origin.
 pub fn Forecast.earlier_by(self, minutes: Int) -> Forecast {
+  claim result.opening == @opening
+  claim result.validity.start == @validity.start - minutes
+    and result.validity.end == @validity.end - minutes
+  claim every time: Int { says_the_same(self, time, result, time - minutes) }
+  claim every at, change in result.changes {
+    at < @changes.size and is_moved(@changes[at], change, minutes)
+  }
+
   changes = @changes.map(change => match change {
     :replacement(at, after) => Change.replacement(at - minutes, after)
     :gradual(period, elements) => :gradual(period.earlier_by(minutes), elements)
     :spell(period, kind, elements) => :spell(period.earlier_by(minutes), kind, elements)
   })
 
-  Forecast.new(@validity.earlier_by(minutes), @opening, changes)
+  prove every time: Int {
+    prevailing(@opening, changes, time - minutes) == prevailing(@opening, @changes, time)
+      and possible(changes, time - minutes) == possible(@changes, time)
+  } by {
+    moving_keeps_the_weather(@opening, @changes, changes, minutes, time)
+  }
+
+  Forecast { validity: @validity.earlier_by(minutes), opening: @opening, changes }
 }

@@ -6,6 +6,9 @@ import ./draft { Problem }
 import ./roll { Rolled, roll_text }
 import ./times { Stamp }
 
+// A file is only ever changed by replacing it whole.
+claim never uses files except [files.read, io.update]
+
 type StartText = Text
   where times.parse_start(it) is not none, "must be a day and an hour from 00 to 23, such as 0106"
 
@@ -35,6 +38,8 @@ fn roll_in_place(path: Path, start: Stamp) -> Text {
 }
 
 fn run(options: Options) {
+  claim if options.dry_run { io.update never called }
+
   path = options.file.path()
   start = times.parse_start(options.start) else panic("the start was checked as it was read")
   if options.dry_run {

@@ -2,7 +2,7 @@
 // share no code with it.
 import ./codes { Element }
 import ./conditions { Conditions, Elements }
-import ./forecast { Change }
+import ./forecast { Change, Forecast }
 import ./times { Period, on_calendar }
 
 pub spec fn starts_at(change: Change) -> Int {
@@ -66,6 +66,25 @@ pub spec fn possible(changes: [Change], time: Int) -> [Possibility] {
       before + [:temporary(kind, elements)]
     else => before
   }
+}
+
+// Whether one forecast gives the same prevailing and possible conditions for one time as the other
+// does for another.
+pub spec fn says_the_same(one: Forecast, time: Int, other: Forecast, other_time: Int) -> Bool {
+  prevailing(one.opening, one.changes, time) == prevailing(other.opening, other.changes, other_time)
+    and possible(one.changes, time) == possible(other.changes, other_time)
+}
+
+// Whether `moved` is the same change, counted from an origin that's this many minutes later.
+pub spec fn is_moved(change: Change, moved: Change, minutes: Int) -> Bool {
+  starts_at(moved) == starts_at(change) - minutes
+    and ends_at(moved) == ends_at(change) - minutes
+    and match change {
+      :replacement(_, after) => moved is :replacement(_, same) and same == after
+      :gradual(_, elements) => moved is :gradual(_, same) and same == elements
+      :spell(_, kind, elements) =>
+        moved is :spell(_, same_kind, same) and same_kind == kind and same == elements
+    }
 }
 
 pub spec fn words(conditions: Conditions, element: Element) -> Text {

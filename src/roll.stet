@@ -1,13 +1,61 @@
 // Rolls the text of a draft forward, rewriting as few of its words as it can.
 import ./ambiguity
-import ./draft { Draft, PeriodWord, Problem, read_draft }
+import ./conditions { Conditions }
+import ./draft { Draft, PeriodWord, Problem, as_written, read_draft }
 import ./forecast { Forecast }
 import ./layout { Span, Wording }
+import ./meaning {
+  all_prevail, could_matter, crosses_folded_fm, ends_at, prevailing, says_the_same, starts_at,
+}
 import ./times { Stamp, Time, minutes_per_month }
 
 pub data Rolled { text: Text, summary: Text }
 
+spec fn suits_every_month(opening: Conditions, draft: Draft, start: Int) -> Bool {
+  every days in draft.shortest_month..=31 {
+    all_prevail(opening, draft.forecast.opening, as_written(draft.groups), start, days)
+  }
+}
+
+spec fn can_be_rolled(draft: Draft, start: Int) -> Bool {
+  Forecast { validity, opening, changes } = draft.forecast
+  written = as_written(draft.groups)
+  validity.start <= start < validity.end
+    and suits_every_month(prevailing(opening, changes, start), draft, start)
+    and not any at in 0..written.size {
+      crosses_folded_fm(written, at, start) and could_matter(written, at, start)
+    }
+}
+
+// The new draft counts its times from its own month, which is `shift` minutes after the old one's.
+spec fn is_rolled(before: Draft, after: Draft, start: Int) -> Bool {
+  shift = if start >= minutes_per_month { minutes_per_month } else { 0 }
+  new_start = start - shift
+  after.forecast.validity.start == new_start
+    and after.forecast.validity.end == before.forecast.validity.end - shift
+    and suits_every_month(after.forecast.opening, before, start)
+    and (every change in after.forecast.changes {
+      starts_at(change) >= new_start and ends_at(change) > new_start
+    })
+    and every time: Int {
+      time < start or says_the_same(before.forecast, time, after.forecast, time - shift)
+    }
+}
+
 pub fn roll_text(text: Str, stamp: Stamp) -> Rolled {
+  // A draft that can be read is only refused for a start outside it, or for being ambiguous.
+  claim if read_draft(text) returns before {
+    succeeds == can_be_rolled(before, stamp.time(before.validity.start.day))
+  }
+
+  // This holds because the new text is read back below, and not because `rewrite` is proved.
+  claim if succeeds {
+    before = read_draft(text)
+    after = read_draft(result.text)
+    is_rolled(before, after, stamp.time(before.validity.start.day))
+      and after.layout.remarks() == before.layout.remarks()
+  }
+
   draft = read_draft(text)
   start = start_time(draft, stamp)
   ambiguity.refuse_if_fm_is_crossed(draft, start)

@@ -1,4 +1,4 @@
-// Why sorting a forecast's changes doesn't alter what they say.
+// Why neither sorting a forecast's changes nor moving their origin alters what they say.
 part of forecast
 
 // Whether `order` has each change's position once, and each overrides those before it.
@@ -71,4 +71,28 @@ proof fn sorting_keeps_what_prevails(
   }
 
   keeps_ties_by_indexes(sorted, written, order, (one, other) => one.rank() < other.rank())
+}
+
+proof fn moving_keeps_the_weather(
+  opening: Conditions,
+  changes: [Change],
+  moved: [Change],
+  minutes: Int,
+  time: Int,
+) {
+  require moved.size == changes.size
+  require every at in 0..changes.size { is_moved(changes[at], moved[at], minutes) }
+
+  claim prevailing(opening, moved, time - minutes) == prevailing(opening, changes, time)
+  claim possible(moved, time - minutes) == possible(changes, time)
+
+  if changes.size > 0 {
+    moving_keeps_the_weather(
+      opening,
+      changes[..changes.size - 1],
+      moved[..moved.size - 1],
+      minutes,
+      time,
+    )
+  }
 }
