@@ -121,8 +121,9 @@ pub fn refuse_if_month_matters(draft: Draft, start: Time, opening: Conditions) {
     rival = last_to_set(draft.groups, element, start, 31) else panic("a change has set the element")
     fail Problem {
       line_number: draft.groups[at].line_number,
-      message: "whether this {element.label} or the one on line {draft.groups[rival].line_number} prevails"
-        + " depends on the month; end this change at 0100 if it has {days} days, or else at {days + 1}00",
+      message: "whether this {element.label} or the one on line {draft.groups[rival].line_number}"
+        + " prevails depends on the month; end this change at 0100 if it has {days} days,"
+        + " or else at {days + 1}00",
     }
   }
 }

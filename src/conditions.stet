@@ -1,6 +1,6 @@
 // The weather that a group of a forecast describes, and how a change alters it.
 import ./codes { Element }
-import ./reading { gives, is_understood, joined }
+import ./reading { gives, is_understood, joined, named }
 
 // The whole of the weather, with each element in the forecaster's own words. `weather` is NSW if
 // there's none, and `cloud` is empty if the forecaster didn't give it.
@@ -64,7 +64,7 @@ pub fn Conditions.text(self) -> Text {
 pub fn Elements.add(edit self, word: Str) {
   claim if succeeds {
     is_understood(word) and every element: Element {
-      reading.named(self, element) == joined(reading.named(old self, element), gives(word, element))
+      named(self, element) == joined(named(old self, element), gives(word, element))
     }
   }
 

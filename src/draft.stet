@@ -5,7 +5,7 @@ import ./forecast { Change, Forecast }
 import ./layout { Layout, Span, Word, end_sign }
 import ./meaning { all_prevail, ends_at, lies_within, prevailing }
 import ./reading {
-  follow_on, has_month_of, names_day, is_kind_from, is_read_from, is_read_rightly, spell_out,
+  follow_on, has_month_of, is_kind_from, is_read_from, is_read_rightly, names_day, spell_out,
   spell_out_whole,
 }
 import ./times { Day, MonthLength, Period, Stamp, is_in_gap }
@@ -205,8 +205,6 @@ fn Reader.elements(edit self) -> Elements {
 
   var elements = Elements {}
   while not @is_at_end() and not starts_group(@next_word()) {
-    invariant spell_out(@words, old @at, @at, elements)
-
     elements.add(@next_word()) catch mistake { fail @mistake(@at, mistake) }
     @at += 1
   }

@@ -4,8 +4,8 @@ part proofs/forecast
 import ./codes { Element }
 import ./conditions { Conditions, Elements }
 import ./meaning {
-  says_the_same, is_moved, all_prevail, decides, ends_at, has_set, is_in_order, is_overridden_by,
-  lasting_words, may_precede, possible, prevailing, prevails, starts_at, words,
+  all_prevail, ends_at, has_set, is_in_order, is_moved, is_overridden_by, lasting_words,
+  may_precede, possible, prevailing, prevails, says_the_same, starts_at, words,
 }
 import ./times { MonthLength, Period, Time }
 

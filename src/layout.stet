@@ -1,7 +1,5 @@
 // Splits a draft into coded words and remarks, and puts it together again with some words changed.
 // Whatever isn't changed comes back byte for byte.
-part proofs/layout
-
 import ./codes
 
 const blank = ascii_set(" \t")
@@ -87,6 +85,8 @@ pub fn Layout.new(text: Str) -> Layout {
   while not rest.is_empty() {
     invariant layout.mark == mark
       and mark.bytes + source_of(layout.lines, layout.words) + rest.bytes == text.bytes
+
+    // Each line is done with once it's added. Without these, the proof takes a long search.
     invariant every word in layout.words { is_code(word) }
     invariant every line in layout.lines {
       is_whole_line(line) and line.words.to <= layout.words.size
@@ -119,7 +119,6 @@ fn Layout.add_line(edit self, text: Str, ending: Str) {
   from = @words.size
   var rest = text.trim_prefix(indent)
   loop {
-    invariant (old @words).is_prefix_of(@words) and every added in @words[from..] { is_code(added) }
     invariant indent.bytes + code_of(@words[from..]) + rest.bytes == text.bytes
     invariant every byte in rest.bytes { byte != '\r' and byte != '\n' }
 
@@ -130,7 +129,6 @@ fn Layout.add_line(edit self, text: Str, ending: Str) {
     rest = rest[gap.size + word.size..]
   }
 
-  proof later_words_are_ignored(@lines, old @words, @words)
   @lines.push(Line { indent, words: Span { from, to: @words.size }, tail: rest, ending })
 }
 

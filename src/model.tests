@@ -227,7 +227,8 @@ test "so does every draft of three changes around a month's last midnight" {
   first = each(changes)
   for second in changes {
     for third in changes {
-      text = "EGLL 3018/0106 24010KT 9999\n{first} 01001KT 1000\n{second} 02002KT 2000\n{third} 03003KT 3000"
+      text = "EGLL 3018/0106 24010KT 9999"
+        + "\n{first} 01001KT 1000\n{second} 02002KT 2000\n{third} 03003KT 3000"
       check_roll(calendar, text, step)
     }
   }

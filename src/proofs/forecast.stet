@@ -49,9 +49,6 @@ proof fn sorting_keeps_an_element(
   claim prevails(prevailing(opening, sorted, time), element, opening, written, time, 31)
 
   the_last_to_set_prevails(opening, sorted, element, time)
-  at = last_to_set(sorted, element, time)
-  prove every other in 0..written.size { order.has(other) }
-  if at >= 0 { prove decides(written, order[at], element, time, 31) }
 }
 
 proof fn sorting_keeps_what_prevails(
