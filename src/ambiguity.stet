@@ -6,7 +6,7 @@ import ./forecast { Change }
 import ./meaning {
   all_prevail, could_matter, crosses_folded_fm, decides, ends_at, has_set, is_fm_by, starts_at,
 }
-import ./times { MonthLength, Time }
+import ./times { MonthLength, Time, minutes_per_month }
 
 fn is_folded_fm(change: Change, start: Time) -> Bool {
   change is :replacement(_, _) and change.has_passed(start)
@@ -112,6 +112,9 @@ pub fn refuse_if_month_matters(draft: Draft, start: Time, opening: Conditions) {
   claim succeeds == every length in draft.shortest_month..=31 {
     all_prevail(opening, draft.forecast.opening, written, start, length)
   }
+
+  // This saves a search for each element, in all but a few drafts.
+  if not draft.groups.any(group => group.change.end() == minutes_per_month) { return }
 
   days = draft.shortest_month
   for element in Element.all {
