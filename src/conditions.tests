@@ -38,6 +38,8 @@ test "a group can't contradict itself" {
   expect elements("RA NSW") fails Mistake.conflict(:weather, "NSW")
   expect elements("SKC BKN010") fails Mistake.conflict(:cloud, "BKN010")
   expect elements("CAVOK RA") fails Mistake.conflict(:weather, "RA")
+  expect elements("4000 CAVOK") fails Mistake.conflict(:visibility, "CAVOK")
+  expect elements("RA CAVOK") fails Mistake.conflict(:weather, "CAVOK")
   expect elements("BKN010 CAVOK") fails Mistake.conflict(:cloud, "CAVOK")
 }
 
