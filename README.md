@@ -50,24 +50,55 @@ refused, unless it's in a remark. A remark begins with `RMK` or `#`, and runs to
 
 A day before the forecast's first day is in the next month, however long this one is.
 
+Two kinds of draft can be read two ways. Their roll is refused, and the message says what to write:
+- A period runs across an FM below it that would be folded in, and the period could still matter.
+- The new opening line depends on the month's length. BECMGs that end at 0100 and at 3024 end together
+  in a month of 30 days, but not in one of 31.
+
 ## What's proved, and what's tested
 
-**Proved,** for any forecast once it has been read (src/forecast.stet, in the terms of
+**Proved of reading a draft** (src/layout.stet, and src/draft.stet in the terms of src/reading.stet):
+- Splitting it into words and remarks loses no byte. `RMK` or a word that begins with `#` is never
+  taken for code, and each remark begins with one of those and stays within its line.
+- From the validity on, no word is skipped. Each change has the kind that its keyword says, the times
+  that are written after it, and just the words of its own group.
+
+This stops at the single word. Which element a word describes, and which time its digits give, are
+only tested. So are the heading, and that a well-formed draft is read and not refused.
+
+**Proved of the roll,** for any forecast that has been read (src/forecast.stet, in the terms of
 src/meaning.stet), and any new start within its validity:
 - Every remaining minute has the same prevailing conditions as before, and the same spells and
   gradual changes under way.
+- Those prevailing conditions are the ones that the changes give as they're written. The last to end
+  wins, then an FM over a BECMG, and then the lower one.
 - Each element of the new opening line comes from the old one, an FM or a completed BECMG, and so
   never from a spell.
 - A gradual change that isn't complete stays one, with the same end.
 - Nothing that has passed is left, and no period begins before the new start.
 
-It's also proved that whether a time comes after a start agrees with the real calendar, for a month
-of any length (src/times.stet).
+**Proved of a month's end** (src/times.stet and src/ambiguity.stet):
+- Times are in the real calendar's order for a month of any length, with one exception: the claims
+  above put an end such as 3024 before one of 0100, as a longer month would.
+- The new opening line is right even so, in every month that has all of the draft's days.
 
-**Checked on every run,** before the file is saved: the new text reads back as that rolled forecast,
-with the same remarks in the same order.
+Where two such ends are still to come, it's only tested that they stay in their written order. It's
+also only tested that writing an end as 3100, and not 3024, rules out a month of 30 days.
 
-**Only tested:** reading the draft's words and finding its remarks, keeping its layout, refusing a
-period that runs across an FM, and the summary. Generated drafts are compared with a model that has
-its own reader and calendar. Simulations check that a crash, a failing disk or a second roll at the
-same moment leaves a whole draft.
+**Proved of refusing and saving** (src/roll.stet and src/main.stet):
+- A draft that has been read is refused just when the new start is outside its validity, or for one of
+  the two reasons above.
+- A dry run changes no file, and any other run only replaces a file whole.
+
+**Checked on every run,** before the file is saved: the new text reads back as the rolled forecast,
+with the same remarks in the same order. It's proved that no text comes out of a roll without meeting
+that. Writing the text isn't proved, so a slip there would stop the run and leave the draft as it was.
+
+**Only tested,** besides: keeping the layout, the summary, the messages and their line numbers, and that
+it's the rolled text that is saved.
+- Drafts are generated in every form above, and have to be read as what they were made from.
+- Their rolls, and those of every draft of three changes from a small set around a month's last midnight,
+  are compared with a model that has its own reader and calendar. It also says which must be refused.
+- Each form of word is tried, with every slip of one character.
+- Simulations check that a crash, a failing disk or a second roll at the same moment leaves a whole
+  draft.
