@@ -94,11 +94,12 @@ also only tested that writing an end as 3100, and not 3024, rules out a month of
 with the same remarks in the same order. It's proved that no text comes out of a roll without meeting
 that. Writing the text isn't proved, so a slip there would stop the run and leave the draft as it was.
 
-**Only tested,** besides: keeping the layout, the summary, the messages and their line numbers, and that
-it's the rolled text that is saved.
+**Only tested,** besides: keeping the layout, the summary, the messages and their line numbers, and
+that it's the rolled text that is saved.
 - Drafts are generated in every form above, and have to be read as what they were made from.
-- Their rolls, and those of every draft of three changes from a small set around a month's last midnight,
-  are compared with a model that has its own reader and calendar. It also says which must be refused.
+- Their rolls, and those of every draft of three changes from a small set around a month's last
+  midnight, are compared with a model that has its own reader and calendar. It also says which must
+  be refused.
 - Each form of word is tried, with every slip of one character.
 - Simulations check that a crash, a failing disk or a second roll at the same moment leaves a whole
   draft.

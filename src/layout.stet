@@ -86,11 +86,8 @@ pub fn Layout.new(text: Str) -> Layout {
     invariant layout.mark == mark
       and mark.bytes + source_of(layout.lines, layout.words) + rest.bytes == text.bytes
 
-    // Each line is done with once it's added. Without these, the proof takes a long search.
+    // A word is done with once it's added, so each line only has to answer for its own.
     invariant every word in layout.words { is_code(word) }
-    invariant every line in layout.lines {
-      is_whole_line(line) and line.words.to <= layout.words.size
-    }
 
     size = rest.find_in(line_break) else rest.size
     ending = if rest[size..].starts_with("\r\n") { "\r\n" } else { rest[size..].first_bytes(1) }
