@@ -64,6 +64,11 @@ test "the new start has to be within the validity" {
   expect rolled(outlook, start) fails Problem { line_number: 2, message }
 }
 
+fn refusal(text: Str, start: Str) -> Problem? {
+  _ = rolled(text, start) catch problem { return problem }
+  none
+}
+
 fn across_fm(kind: Str) -> Text {
   "LHR 1506/1524 24010KT CAVOK\n{kind} 1510/1514 4000 RA\nFM151200 30015KT CAVOK\n"
 }
@@ -76,6 +81,15 @@ const runs_across = Problem {
 test "an FM isn't folded in while a period that runs across it still matters" {
   expect rolled(across_fm("TEMPO"), each("1512", "1513")) fails runs_across
   expect rolled(across_fm("BECMG"), each("1512", "1514", "1520")) fails runs_across
+}
+
+// A period is in whole hours, so this one has no end that's after its start and clear of the FM.
+test "the forecaster isn't asked to end a period at half past" {
+  problem =
+    refusal("LHR 1506/1524 24010KT CAVOK\nBECMG 1512/1513 4000\nFM151230 30015KT CAVOK\n", "1515")
+  expect problem?.line_number == 2
+  expect problem?.message
+    == "this period runs across the FM on line 3; remove it if the FM ends it, or else move it below the FM"
 }
 
 test "such a period is no obstacle when both readings agree" {
