@@ -7,8 +7,8 @@
   wind shear, icing, turbulence or pressure? Those are refused today, unless they're in a remark.
 - **Does an FM cut short a period that's written above it, and runs across it?** That can be read both
   ways. A roll that would fold the FM in is refused while that period could still matter, and the
-  forecaster is asked to end it at the FM. That goes by times and not by words: a spell matters until
-  it ends, and a BECMG until an FM at or after its end is folded in.
+  forecaster is asked to remove it, or to move it below the FM. That goes by times and not by words: a
+  spell matters until it ends, and a BECMG until an FM at or after its end is folded in.
 - **Should a draft be taken to be in the shortest month that fits it?** It isn't, since an outlook may
   run for days. BECMGs that end at 0100 and, lower down, at 3024 are tied in a month of 30 days, and a
   day apart in one of 31. A roll is refused if that would alter the new opening line, and the draft

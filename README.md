@@ -50,7 +50,7 @@ refused, unless it's in a remark. A remark begins with `RMK` or `#`, and runs to
 
 A day before the forecast's first day is in the next month, however long this one is.
 
-Two kinds of draft can be read two ways. Their roll is refused, and the message says what to write:
+Two kinds of draft can be read two ways. Their roll is refused, and the message says how to settle it:
 - A period runs across an FM below it that would be folded in, and the period could still matter.
 - The new opening line depends on the month's length. BECMGs that end at 0100 and at 3024 end together
   in a month of 30 days, but not in one of 31.
@@ -100,6 +100,7 @@ that it's the rolled text that is saved.
 - Their rolls, and those of every draft of three changes from a small set around a month's last
   midnight, are compared with a model that has its own reader and calendar. It also says which must
   be refused.
+- Doing as the refusal of an ambiguous draft says has to get it rolled.
 - Each form of word is tried, with every slip of one character.
 - Simulations check that a crash, a failing disk or a second roll at the same moment leaves a whole
   draft.

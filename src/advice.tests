@@ -31,12 +31,6 @@ fn follow_advice(edit lines: List<Text>, problem: Problem, takes_first_way: Bool
   }
 
   fm_line = word_after(message, "the FM on line ").to_int() else panic("a line isn't a number")
-  if message.contains("end it there") {
-    time = lines[fm_line - 1].trim().cut(' ').0.trim_prefix("FM").trim_suffix("00")
-    lines[at] = with_end(lines[at], time)
-    return
-  }
-
   expect message.ends_with("remove it if the FM ends it, or else move it below the FM")
   period = lines.remove(at)
   if not takes_first_way { lines.insert(fm_line - 1, period) }

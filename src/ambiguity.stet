@@ -59,8 +59,8 @@ pub fn refuse_if_fm_is_crossed(draft: Draft, start: Time) {
     if change.start() < fm_time and change.end() > matters_after {
       fail Problem {
         line_number: group.line_number,
-        message: "this period runs across the FM on line {fm_line}; end it there, and repeat it"
-          + " after the FM if it still applies",
+        message: "this period runs across the FM on line {fm_line}; remove it if the FM ends it,"
+          + " or else move it below the FM",
       }
     }
 

@@ -64,18 +64,13 @@ test "the new start has to be within the validity" {
   expect rolled(outlook, start) fails Problem { line_number: 2, message }
 }
 
-fn refusal(text: Str, start: Str) -> Problem? {
-  _ = rolled(text, start) catch problem { return problem }
-  none
-}
-
 fn across_fm(kind: Str) -> Text {
   "LHR 1506/1524 24010KT CAVOK\n{kind} 1510/1514 4000 RA\nFM151200 30015KT CAVOK\n"
 }
 
 const runs_across = Problem {
   line_number: 2,
-  message: "this period runs across the FM on line 3; end it there, and repeat it after the FM if it still applies",
+  message: "this period runs across the FM on line 3; remove it if the FM ends it, or else move it below the FM",
 }
 
 test "an FM isn't folded in while a period that runs across it still matters" {
@@ -85,11 +80,13 @@ test "an FM isn't folded in while a period that runs across it still matters" {
 
 // A period is in whole hours, so this one has no end that's after its start and clear of the FM.
 test "the forecaster isn't asked to end a period at half past" {
-  problem =
-    refusal("LHR 1506/1524 24010KT CAVOK\nBECMG 1512/1513 4000\nFM151230 30015KT CAVOK\n", "1515")
-  expect problem?.line_number == 2
-  expect problem?.message
-    == "this period runs across the FM on line 3; remove it if the FM ends it, or else move it below the FM"
+  (top, period, fm) =
+    ("LHR 1506/1524 24010KT CAVOK\n", "BECMG 1512/1513 4000\n", "FM151230 30015KT CAVOK\n")
+  expect rolled("{top}{period}{fm}", "1515") fails runs_across
+
+  // Each way of taking the advice gives one of the two readings.
+  expect rolled("{top}{fm}", "1515") == "LHR 1515/1524 30015KT CAVOK\n"
+  expect rolled("{top}{fm}{period}", "1515") == "LHR 1515/1524 30015KT 4000 NSC\n"
 }
 
 test "such a period is no obstacle when both readings agree" {
