@@ -35,6 +35,13 @@ test "$code" = 1
 grep -qF "egll.taf:2: the new start, 3020, isn't within the validity 0100/0124" error
 diff expected egll.taf
 
+# If the summary can't be printed, the caller is told that the draft was rolled even so.
+code=0
+"$PROGRAM" egll.taf 0101 > /dev/full 2> error || code=$?
+grep -qF "0101/0124" egll.taf
+test "$code" = 3
+grep -qF "the draft was rolled, but its summary was lost" error
+
 # A draft of 300,000 changes, which would take minutes if the work grew with their square.
 awk 'BEGIN {
   print "EGLL 3018/0124 24010KT CAVOK"
