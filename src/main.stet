@@ -40,6 +40,9 @@ fn roll_in_place(path: Path, start: Stamp) -> Text {
 fn run(options: Options) {
   claim if options.dry_run { io.update never called }
 
+  // Any other way of printing would end the program if it failed, without saying what was saved.
+  claim never uses Console except [io.write_stdout]
+
   path = options.file.path()
   start = times.parse_start(options.start) else panic("the start was checked as it was read")
   if options.dry_run {
