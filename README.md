@@ -30,7 +30,8 @@ then `tmp/rollforward egll.taf 0100` prints
       FM010630 30012KT CAVOK=
 
 It exits with 1 if the draft can't be rolled, and names the line. It exits with 2 for a wrong command
-line, or a file that can't be read or saved.
+line, a file that can't be read or saved, or a dry run that can't be printed. It exits with 3 if the
+draft was rolled and saved, but the summary couldn't be printed.
 
 ## The draft
 

@@ -21,6 +21,9 @@ data Options {
 
 Options is cli.Cli { file as "FILE", start as "START", dry_run as "-n --dry-run" }
 
+// The draft has been saved, so this isn't reported as a failure to roll it.
+data LostSummary { error: io.Error }
+
 fn roll_contents(path: Path, contents: [u8], start: Stamp) -> Rolled {
   roll_text(contents.utf8() else fail io.error(path, :not_utf8), start)
 }
@@ -48,7 +51,8 @@ fn run(options: Options) {
   if options.dry_run {
     io.write_stdout(roll_contents(path, io.read(path), start).text)
   } else {
-    Console.print(roll_in_place(path, start))
+    summary = roll_in_place(path, start)
+    io.write_stdout("{summary}\n") catch error { fail LostSummary { error } }
   }
 }
 
@@ -61,6 +65,8 @@ fn main() -> u8 {
         io.report(1, "rollforward: {system.unquoted_line(message)}")
       }
       io.Error(error) => io.report(2, "rollforward: {error}")
+      LostSummary(lost) =>
+        io.report(3, "rollforward: the draft was rolled, but its summary was lost: {lost.error}")
     }
   }
 
