@@ -82,9 +82,9 @@ src/meaning.stet), and any new start within its validity:
 - Times are in the real calendar's order for a month of any length, with one exception: the claims
   above put an end such as 3024 before one of 0100, as a longer month would.
 - The new opening line is right even so, in every month that has all of the draft's days.
+- A month is ruled out just when the draft names a day that it lacks, the issue time aside.
 
-Where two such ends are still to come, it's only tested that they stay in their written order. It's
-also only tested that writing an end as 3100, and not 3024, rules out a month of 30 days.
+Where two such ends are still to come, it's only tested that they stay in their written order.
 
 **Proved of refusing and saving** (src/roll.stet and src/main.stet):
 - A draft that has been read is refused just when the new start is outside its validity, or for one of

@@ -5,8 +5,8 @@ import ./forecast { Change, Forecast }
 import ./layout { Layout, Span, Word, end_sign }
 import ./meaning { all_prevail, ends_at, lies_within, prevailing }
 import ./reading {
-  follow_on, has_month_of, is_kind_from, is_read_from, is_read_rightly, names_day, spell_out,
-  spell_out_whole,
+  follow_on, has_all_days, has_month_of, is_kind_from, is_read_from, is_read_rightly, names_day,
+  names_no_day_after, spell_out, spell_out_whole,
 }
 import ./times { Day, MonthLength, Period, Stamp, is_in_gap }
 
@@ -45,10 +45,12 @@ pub fn read_draft(text: Str) -> Draft {
     result.layout == Layout.new(text) and is_read_rightly(result)
   }
 
-  // No month is ruled out without cause, and in the shortest, each change is within the validity.
+  // The shortest month is the shortest that has every day that's named, and in it, each change is
+  // within the validity.
   claim if succeeds {
     days = result.shortest_month
     has_month_of(result.layout.words, result.validity, result.groups, days)
+      and has_all_days(result.layout.words, result.validity, result.groups, days)
       and fit_month(result.groups, days)
       and every group in result.groups { lies_within(group.change, result.forecast.validity, days) }
   }
@@ -87,6 +89,7 @@ pub fn read_draft(text: Str) -> Draft {
     invariant fit_month(groups, reader.shortest_month)
       and not is_in_gap(validity.end, reader.shortest_month)
     invariant has_month_of(layout.words, validity_word, groups, reader.shortest_month)
+    invariant has_all_days(layout.words, validity_word, groups, reader.shortest_month)
     invariant every group in groups { is_read_from(layout.words, first_day, group) }
     invariant follow_on(groups, opening_words.to, reader.at)
 
@@ -233,6 +236,7 @@ fn Reader.group(edit self, first_day: Day) -> Group {
     @shortest_month == old @shortest_month or names_day(@words, result, @shortest_month)
   }
 
+  claim if succeeds { names_no_day_after(@words, result, @shortest_month) }
   claim if succeeds { not is_in_gap(ends_at(result.change), @shortest_month) }
 
   from = @at

@@ -148,3 +148,14 @@ pub spec fn names_day(words: [Word], group: Group, day: Int) -> Bool {
 pub spec fn has_month_of(words: [Word], validity: PeriodWord, groups: [Group], days: Int) -> Bool {
   days == 28 or has_day(validity, days) or any group in groups { names_day(words, group, days) }
 }
+
+pub spec fn names_no_day_after(words: [Word], group: Group, days: Int) -> Bool {
+  every day in days + 1..=31 { not names_day(words, group, day) }
+}
+
+// Whether a month of this many days has every day that the draft names.
+pub spec fn has_all_days(words: [Word], validity: PeriodWord, groups: [Group], days: Int) -> Bool {
+  validity.start.day <= days
+    and validity.end.day <= days
+    and every group in groups { names_no_day_after(words, group, days) }
+}

@@ -157,6 +157,7 @@ test "a month's last midnight is no obstacle when every month agrees" {
     (two_winds(30, "3024", "0100"), "30020KT 9999 SCT030"),
     (two_winds(31, "0100", "3124"), "30020KT 9999 SCT030"),
     (two_winds(30, "0100", "3024", "TEMPO 3102/3104 RA"), "18005KT 9999 SCT030"),
+    (two_winds(30, "0100", "3024", "TEMPO 3102/0101 RA"), "18005KT 9999 SCT030"),
     (two_winds(30, "0100", "3024").replace("SCT030", "FM310200 VRB02KT CAVOK"), "18005KT CAVOK"),
     (two_winds(30, "0100", "3024", "FM010000 VRB02KT CAVOK"), "VRB02KT CAVOK"),
     (two_winds(30, "0100", "3024", "BECMG 0100/0101 VRB02KT"), "VRB02KT 9999 SCT030"),
