@@ -60,7 +60,7 @@ Two kinds of draft can be read two ways. Their roll is refused, and the message 
 
 **Proved of reading a draft** (src/layout.stet, and src/draft.stet in the terms of src/reading.stet):
 - Splitting it into words and remarks loses no byte. `RMK` or a word that begins with `#` is never
-  taken for code, and each remark begins with one of those and stays within its line.
+  taken for code, and each remark begins with one of those and runs just to the end of its line.
 - From the validity on, no word is skipped. Each change has the kind that its keyword says, the times
   that are written after it, and just the words of its own group.
 

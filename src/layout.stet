@@ -80,11 +80,19 @@ pub fn Layout.new(text: Str) -> Layout {
   claim every word in result.words { is_code(word) }
   claim every line in result.lines { is_whole_line(line) }
 
+  // So a remark can't stop short of its line's end, and no text can hide in the mark.
+  claim every at in 0..result.lines.size - 1 { result.lines[at].ending != "" }
+  claim result.mark == "" or result.mark == "\u{feff}"
+
   mark = if text.starts_with(byte_order_mark) { byte_order_mark } else { "" }
   var layout = Layout { mark, lines: [], words: [] }, rest = text.trim_prefix(mark)
   while not rest.is_empty() {
     invariant layout.mark == mark
       and mark.bytes + source_of(layout.lines, layout.words) + rest.bytes == text.bytes
+
+    invariant every at, line in layout.lines {
+      line.ending != "" or (rest.is_empty() and at == layout.lines.size - 1)
+    }
 
     // A word is done with once it's added, so each line only has to answer for its own.
     invariant every word in layout.words { is_code(word) }
@@ -110,6 +118,7 @@ fn Layout.add_line(edit self, text: Str, ending: Str) {
   claim @lines.last() is some(line)
     and @lines == old @lines + [line]
     and is_whole_line(line)
+    and line.ending == ending
     and line.words.to == @words.size
 
   indent = text[..text.skip(0, blank)]
