@@ -5,6 +5,13 @@
 - **What does a draft look like?** SPEC.md gives no format. Its three kinds of change are those of a
   TAF (FM, BECMG and TEMPO), so a draft is read as one. Does the desk also use groups for temperature,
   wind shear, icing, turbulence or pressure? Those are refused today, unless they're in a remark.
+- **Where does a remark end?** It's taken to end with its line, at a CR or an LF, and a group may go on
+  below it. If `BECMG 1508/1510 20015KT RMK SMALL RISK OF` wraps, with `TSRA` on the next line, that's
+  read as the BECMG's weather, and is folded in with no warning. The other way round, a change that
+  follows a remark on its line, even after a form feed or U+2028, is remark and is never rolled. Should
+  a group that goes on after an `RMK` be refused?
+- **How long may a forecast run?** There's no limit short of a month. So a validity that's mistyped as
+  1518/1424, or 1600/1524, is taken to end next month, and any start in those weeks is accepted.
 - **Does an FM cut short a period that's written above it, and runs across it?** That can be read both
   ways. A roll that would fold the FM in is refused while that period could still matter, and the
   forecaster is asked to remove it, or to move it below the FM. That goes by times and not by words: a

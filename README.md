@@ -47,7 +47,8 @@ share a line or wrap. A final `=` is optional.
 
 The elements are wind (`24010G25KT`), visibility (`4000`, `1 1/2SM`), weather (`-SHRA BR`, `NSW`) and
 cloud (`SCT008 BKN015CB`, `NSC`, `SKC`), and `CAVOK` stands for the last three. Any other word is
-refused, unless it's in a remark. A remark begins with `RMK` or `#`, and runs to the end of its line.
+refused, unless it's in a remark. A remark begins with `RMK` or `#`, and runs to the end of its line. If it
+wraps, begin each line with `RMK` or `#`, or a word such as `TSRA` on the next will be read as weather.
 
 A day before the forecast's first day is in the next month, however long this one is.
 
