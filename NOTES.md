@@ -2,26 +2,7 @@
 
 ## Open questions
 
-- **What does a draft look like?** SPEC.md gives no format. Its three kinds of change are those of a
-  TAF (FM, BECMG and TEMPO), so a draft is read as one. Does the desk also use groups for temperature,
-  wind shear, icing, turbulence or pressure? Those are refused today, unless they're in a remark.
-- **Where does a remark end?** It's taken to end with its line, at a CR or an LF, and a group may go on
-  below it. If `BECMG 1508/1510 20015KT RMK SMALL RISK OF` wraps, with `TSRA` on the next line, that's
-  read as the BECMG's weather, and is folded in with no warning. The other way round, a change that
-  follows a remark on its line, even after a form feed or U+2028, is remark and is never rolled. Should
-  a group that goes on after an `RMK` be refused?
-- **How long may a forecast run?** There's no limit short of a month. So a validity that's mistyped as
-  1518/1424, or 1600/1524, is taken to end next month, and any start in those weeks is accepted.
-- **Does an FM cut short a period that's written above it, and runs across it?** That can be read both
-  ways. A roll that would fold the FM in is refused while that period could still matter, and the
-  forecaster is asked to remove it, or to move it below the FM. That goes by times and not by words: a
-  spell matters until it ends, and a BECMG until an FM at or after its end is folded in.
-- **Should a draft be taken to be in the shortest month that fits it?** It isn't, since an outlook may
-  run for days. BECMGs that end at 0100 and, lower down, at 3024 are tied in a month of 30 days, and a
-  day apart in one of 31. A roll is refused if that would alter the new opening line, and the draft
-  names no later day that settles it. Likewise for 2824 and 2924.
-- **Does a gradual change prevail before its period ends?** It's taken not to. Until then the old
-  conditions prevail, and the new ones are possible.
+None.
 
 ## Rules that must always hold
 
@@ -35,10 +16,23 @@
 
 ## Other rules
 
+- A draft is a TAF. Groups for temperature, wind shear, icing, turbulence, pressure and the like are
+  refused, unless they're in a remark.
+- A remark ends with its line, at a CR or an LF, and not at a form feed or U+2028. A change that
+  follows it on that line is part of the remark, since remarks often quote changes.
+- There's no longest validity, since an outlook may run for weeks. So 1518/1424 ends next month.
 - The new start has to be within the validity, and before its end. It may be the current start.
 - A period includes its start but not its end, so one that ends at the new start has passed.
 - Changes take effect by their times, in whatever order they're written: an FM at its minute, and a
   BECMG at its end. An FM overrides a BECMG that ends with it. In any other tie, the lower one wins.
+- A gradual change prevails only from the end of its period. Until then the old conditions prevail,
+  and the new ones are possible.
+- A roll that would fold in an FM is refused while a period that's written above it, and runs across
+  it, could still matter. That goes by times and not by words: a spell matters until it ends, and a
+  BECMG until an FM at or after its end is folded in, even if a later BECMG replaces its elements.
+- The shortest month is never assumed. BECMGs that end at 0100 and, lower down, at 3024 are tied in a
+  month of 30 days, and a day apart in one of 31. A roll is refused if that would alter the new
+  opening line, and the draft names no later day that settles it. Likewise for 2824 and 2924.
 - A change that lies outside the validity, even in part, is refused. A validity that ends at 3024
   admits a change that ends at 0100, unless the draft names the 31st. Likewise for 2824 and 2924.
 - An end may be hour 24, and a start may not. A draft names no month, so a day such as the 31st is
