@@ -43,6 +43,26 @@ test "a draft that can't be rolled is left as it was" with scenarios {
   })
 }
 
+test "a draft whose remark may have wrapped is left as it was" with scenarios {
+  flag = each("", "--dry-run ")
+  wrapped = """
+    TAF EGLL 150500Z 1506/1612 24010KT 9999 SCT030
+      {each("BECMG", "TEMPO")} 1508/1510 20015KT RMK SMALL RISK OF
+      TSRA
+      FM160000 30012KT CAVOK=
+    """
+  stderr = `rollforward: draft:3: "TSRA" goes on below an RMK remark; begin this line with RMK if`
+    + " it's part of the remark, or else move the remark below the end of the group\n"
+
+  with_draft(() => {
+    write_file("draft", wrapped)
+    for start in ["1506", "1509", "1512", "1600"] {
+      expect run_command("{flag}draft {start}") == CommandResult { exit_code: 1, stderr }
+      expect read_file("draft") == wrapped
+    }
+  })
+}
+
 test "a file that's missing or isn't text" with scenarios {
   flag = each("", "--dry-run ")
   with_draft(() => {

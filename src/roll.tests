@@ -58,6 +58,57 @@ test "a wrapped group goes whole, and line endings are kept" {
   expect rolled(text, "1509") == "KJFK 1509/1524 18005KT 1 1/2SM BR OVC004=\r\n"
 }
 
+const opening_line = "TAF EGLL 150500Z 1506/1612 24010KT 9999 SCT030\n"
+const last_fm = "  FM160000 30012KT CAVOK=\n"
+
+fn goes_on(line_number: Int, word: Str) -> Problem {
+  message = "\"{word}\" goes on below an RMK remark; begin this line with RMK if it's part of the"
+    + " remark, or else move the remark below the end of the group"
+  Problem { line_number, message }
+}
+
+test "no group may go on below an RMK remark" {
+  spell = "  TEMPO 1520/1524 BKN004\n  RMK MODELS DISAGREE, COULD BE AS LOW AS\n"
+  (text, problem) = each(
+    ("{opening_line}{spell}\n  # ask the day shift\n  0400 FG\n", goes_on(6, "0400")),
+    ("TAF EGLL 150500Z RMK LATE ISSUE\n  1506/1612 24010KT 9999 SCT030\n", goes_on(2, "1506/1612")),
+    ("{opening_line}  PROB30 RMK MAYBE 40\n  TEMPO 1510/1516 4000 SHRA\n", goes_on(3, "TEMPO")),
+  )
+  expect rolled(text + last_fm, each("1506", "1512")) fails problem
+}
+
+test "a remark may wrap if each of its lines begins with RMK" {
+  expect rolled(
+    "{opening_line}  BECMG 1508/1510 20015KT RMK SMALL RISK OF\n  RMK TSRA\n{last_fm}",
+    "1512",
+  ) == "TAF EGLL 150500Z 1512/1612 20015KT 9999 SCT030\n  RMK SMALL RISK OF\n  RMK TSRA\n{last_fm}"
+}
+
+test "a group may go on below a # remark" {
+  remark = "# sea breeze, not an RMK\n"
+  expect rolled("{opening_line}  BECMG 1508/1510 20015KT {remark}  6000 -RA\n{last_fm}", "1512")
+    == "TAF EGLL 150500Z 1512/1612 20015KT 6000 -RA SCT030\n  {remark}{last_fm}"
+}
+
+test "RMK remarks may be above the heading, between groups and after the last" {
+  text = """
+    RMK NIGHT SHIFT
+    TAF EGLL 150500Z 1506/1612 24010KT 9999 SCT030
+      BECMG 1508/1510 20015KT RMK WAS BECMG 1507/1509 20020KT
+      PROB30 TEMPO 1510/1516 4000 SHRA RMK LATE
+    =
+    RMK NXT FCST BY 151200Z\n
+    """
+  expect rolled(text, "1512") == """
+    RMK NIGHT SHIFT
+    TAF EGLL 150500Z 1512/1612 20015KT 9999 SCT030
+      RMK WAS BECMG 1507/1509 20020KT
+      PROB30 TEMPO 1512/1516 4000 SHRA RMK LATE
+    =
+    RMK NXT FCST BY 151200Z\n
+    """
+}
+
 test "the new start has to be within the validity" {
   start = each("3017", "2918", "0200", "1512")
   message = "the new start, {start}, isn't within the validity 3018/0124"
