@@ -5,8 +5,8 @@ import ./forecast { Change, Forecast }
 import ./layout { Layout, Span, Word, end_sign }
 import ./meaning { all_prevail, ends_at, lies_within, prevailing }
 import ./reading {
-  follow_on, has_all_days, has_month_of, is_kind_from, is_read_from, is_read_rightly, names_day,
-  names_no_day_after, spell_out, spell_out_whole,
+  follow_on, has_all_days, has_month_of, has_no_rmk_in_a_group, is_kind_from, is_read_from,
+  is_read_rightly, names_day, names_no_day_after, spell_out, spell_out_whole,
 }
 import ./times { Day, MonthLength, Period, Stamp, is_in_gap }
 
@@ -44,6 +44,9 @@ pub fn read_draft(text: Str) -> Draft {
   claim if succeeds {
     result.layout == Layout.new(text) and is_read_rightly(result)
   }
+
+  // So a line on to which an RMK remark has wrapped never adds to the weather of the group above.
+  claim if succeeds { has_no_rmk_in_a_group(result) }
 
   // The shortest month is the shortest that has every day that's named, and in it, each change is
   // within the validity.

@@ -73,6 +73,20 @@ spec fn is_whole_line(line: Line) -> Bool {
     and (line.remark() == "" or is_remark(line.remark()))
 }
 
+spec fn are_in_place(lines: [Line], word_count: Int) -> Bool {
+  last = lines.last() else return word_count == 0
+  lines[0].words.from == 0
+    and last.words.to == word_count
+    and every at in 1..lines.size { lines[at].words.from == lines[at - 1].words.to }
+}
+
+// Whether there's an RMK remark between the word at this position and the one before it.
+pub spec fn Layout.has_rmk_before(self, at: Int) -> Bool {
+  any line in @lines {
+    line.words.to == at and line.remark() != "" and not line.remark().starts_with("#")
+  }
+}
+
 pub fn Layout.new(text: Str) -> Layout {
   // Every byte is in a word, a remark or the space between. A remark is never taken for words, nor
   // words for a remark.
@@ -83,6 +97,9 @@ pub fn Layout.new(text: Str) -> Layout {
   // So a remark can't stop short of its line's end, and no text can hide in the mark.
   claim every at in 0..result.lines.size - 1 { result.lines[at].ending != "" }
   claim result.mark == "" or result.mark == "\u{feff}"
+
+  // Each line's words begin where the last one's ended, so even a remark on its own has its place.
+  claim are_in_place(result.lines, result.words.size)
 
   mark = if text.starts_with(byte_order_mark) { byte_order_mark } else { "" }
   var layout = Layout { mark, lines: [], words: [] }, rest = text.trim_prefix(mark)
@@ -119,6 +136,7 @@ fn Layout.add_line(edit self, text: Str, ending: Str) {
     and @lines == old @lines + [line]
     and is_whole_line(line)
     and line.ending == ending
+    and line.words.from == old @words.size
     and line.words.to == @words.size
 
   indent = text[..text.skip(0, blank)]

@@ -135,6 +135,15 @@ pub spec fn is_read_rightly(draft: Draft) -> Bool {
         and follow_on(draft.groups, opening.to, words.size - 1)))
 }
 
+// Whether no RMK remark is between two words of one group. The heading and the opening conditions
+// count as one.
+pub spec fn has_no_rmk_in_a_group(draft: Draft) -> Bool {
+  (every at in 1..draft.opening_words.to { not draft.layout.has_rmk_before(at) })
+    and every group in draft.groups {
+      every at in group.words.from + 1..group.words.to { not draft.layout.has_rmk_before(at) }
+    }
+}
+
 spec fn has_day(word: PeriodWord, day: Int) -> Bool { word.start.day == day or word.end.day == day }
 
 pub spec fn names_day(words: [Word], group: Group, day: Int) -> Bool {

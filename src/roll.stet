@@ -7,6 +7,7 @@ import ./layout { Span, Wording }
 import ./meaning {
   all_prevail, could_matter, crosses_folded_fm, ends_at, prevailing, says_the_same, starts_at,
 }
+import ./reading { has_no_rmk_in_a_group }
 import ./times { Stamp, Time, minutes_per_month }
 
 pub data Rolled { text: Text, summary: Text }
@@ -54,6 +55,8 @@ pub fn roll_text(text: Str, stamp: Stamp) -> Rolled {
     after = read_draft(result.text)
     is_rolled(before, after, stamp.time(before.validity.start.day))
       and after.layout.remarks() == before.layout.remarks()
+      and has_no_rmk_in_a_group(before)
+      and has_no_rmk_in_a_group(after)
   }
 
   draft = read_draft(text)

@@ -1,3 +1,5 @@
+import ./samples { Sample, Step }
+
 const outlook = """
   # Night shift: the front is slower than the models have it.
   TAF EGLL 301700Z 3018/0124 24010KT 9999 SCT030
@@ -75,6 +77,45 @@ test "no group may go on below an RMK remark" {
     ("{opening_line}  PROB30 RMK MAYBE 40\n  TEMPO 1510/1516 4000 SHRA\n", goes_on(3, "TEMPO")),
   )
   expect rolled(text + last_fm, each("1506", "1512")) fails problem
+}
+
+// The other tests of samples roll the same drafts, with those remarks moved as the message says.
+test "a draft is refused at the first word that goes on below an RMK" (sample: Sample, step: Step) {
+  written = sample.written(moves_rmk: false)
+  stray = written.strays.first() else return
+  problem = goes_on(stray.line_number, stray.word)
+  expect roll_text(written.text, sample.calendar.stamp(step)) fails problem
+}
+
+test "an RMK remark may come before a word only if that begins a group" {
+  groups = [
+    "TAF AMD FMEE 150500Z 1506/1612 24010KT 9999",
+    "PROB40 INTER 1506/1508 RA",
+    "PROB30 1506/1508 RA",
+    "TEMPO 1506/1508 RA BR",
+    "INTER 1506/1508 RA",
+    "BECMG 1508/1510 20015KT",
+    "FM160000 30012KT CAVOK",
+    "=",
+  ]
+  at = each(0..groups.size)
+  words = groups[at].words().list()
+  for cut, word in words {
+    above = "{groups[..at].join(" ")} {words[..cut].join(" ")}"
+    text = "{above} RMK note\n{words[cut..].join(" ")} {groups[at + 1..].join(" ")}"
+    if cut == 0 {
+      expect rolled(text, "1506") == text
+    } else {
+      expect rolled(text, "1506") fails goes_on(2, word)
+    }
+  }
+}
+
+test "a wrapped line gets the same advice if it isn't weather, or is below the =" {
+  word = each("THUNDER", "PROBABLY", "FM", "FM1600", "TEMPORARY", "TSRA", "=")
+  sign = each("", "=")
+  text = "LHR 1506/1524 24010KT CAVOK{sign} RMK RISK\n{word} LATER"
+  expect rolled(text, "1512") fails goes_on(2, word)
 }
 
 test "a remark may wrap if each of its lines begins with RMK" {

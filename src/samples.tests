@@ -34,12 +34,13 @@ pub fn Calendar.end_text(self, step: Int, uses_hour_24: Bool = false) -> Text {
   }
 }
 
-pub table Heading | text: Str {
-  bare            | "EGLL"
-  plain           | "TAF EGLL"
-  amended         | "TAF AMD EGLL 271700Z"
-  corrected       | "COR\n  EGLL 271700Z"
-  marked          | "\u{feff}EGLL"
+pub table Heading | text: Str                   | remark: Str {
+  bare            | "EGLL"                      | ""
+  plain           | "TAF EGLL"                  | ""
+  amended         | "TAF AMD EGLL 271700Z"      | ""
+  corrected       | "COR\n  EGLL 271700Z"       | ""
+  marked          | "\u{feff}EGLL"              | ""
+  noted           | "RMK night shift\nTAF EGLL" | "RMK night shift"
 }
 
 pub table Kind | keyword: Str {
@@ -91,7 +92,7 @@ pub fn Part.elements(self) -> Elements {
   }
 }
 
-// What comes between two words, and the remark that's in it.
+// What comes between two words, and the remarks that are in it, one on each line.
 pub table Gap | text: Str                             | remark: Str {
   space       | " "                                   | ""
   tab         | " \t"                                 | ""
@@ -103,7 +104,10 @@ pub table Gap | text: Str                             | remark: Str {
   bare        | "  RMK\n"                             | "RMK"
   comment     | "\n# checked\n"                       | "# checked"
   hashed      | " #BECMG RMK\r"                       | "#BECMG RMK"
+  stacked     | "\nRMK as low as\n\n # ask\n"         | "RMK as low as\n# ask"
 }
+
+fn Gap.has_rmk(self) -> Bool { @remark.starts_with("RMK") }
 
 pub table Ending | text: Str           | remark: Str {
   bare           | ""                  | ""
@@ -150,26 +154,50 @@ pub data Sample {
   ending: Ending,
 }
 
-pub data Written { text: Text, remarks: List<Text> }
+// A word with which a group goes on below an RMK remark.
+pub data Stray { line_number: Int, word: Text }
 
-fn Written.add(edit self, text: Str, remark: Str) {
+pub data Written { text: Text = "", remarks: List<Text> = [], strays: List<Stray> = [] }
+
+fn Written.add(edit self, text: Str, remarks: Str) {
   @text.add(text)
-  if not remark.is_empty() { @remarks.push(remark) }
+  for remark in remarks.lines() { @remarks.push(remark) }
 }
 
-// An underscore stands for the space inside a word such as 1 1/2SM.
-fn Written.add_words(edit self, words: Str, gaps: [Gap]) {
-  for at, word in words.words().list() {
+fn Written.line_number(self) -> Int {
+  1 + @text.count("\r") + @text.count("\n") - @text.count("\r\n")
+}
+
+// Adds a group, or the rest of one that has begun. An underscore stands for the space inside a word
+// such as 1 1/2SM.
+fn Written.add_group(edit self, words: Str, gaps: [Gap], has_begun: Bool, moves_rmk: Bool) {
+  var moved = List<Gap>()
+  for at, code in words.words().list() {
+    word = code.replace("_", " ")
     gap = gaps.get(at) else :space
-    @add(gap.text + word.replace("_", " "), gap.remark)
+    is_stray = gap.has_rmk() and (has_begun or at > 0)
+    if is_stray and moves_rmk {
+      moved.push(gap)
+      @add("\n{word}", "")
+    } else {
+      @add(gap.text + word, gap.remark)
+      if is_stray { @strays.push(Stray { line_number: @line_number(), word }) }
+    }
   }
+
+  for gap in moved { @add(gap.text, gap.remark) }
 }
 
-pub fn Sample.written(self) -> Written {
-  var written = Written { text: @heading.text, remarks: [] }
+// An RMK remark that's drawn inside a group is moved below its end, unless `moves_rmk` is false.
+pub fn Sample.written(self, moves_rmk: Bool = true) -> Written {
+  var written = Written {}
+  written.add(@heading.text, @heading.remark)
   validity = "{@calendar.start_text(0)}/{@calendar.end_text(steps_valid)}"
-  written.add_words("{validity} {@opening.text}", @opening_gaps)
-  for change in @changes { written.add_words(change.words(@calendar), change.gaps) }
+  written.add_group("{validity} {@opening.text}", @opening_gaps, has_begun: true, moves_rmk)
+  for change in @changes {
+    written.add_group(change.words(@calendar), change.gaps, has_begun: false, moves_rmk)
+  }
+
   written.add(@ending.text, @ending.remark)
   written
 }
