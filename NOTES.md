@@ -13,6 +13,8 @@ None.
    month's end.
 5. None of my remarks is lost or altered.
 6. My draft is rolled completely or left as it was. A word that isn't understood is never guessed at.
+7. A draft in which a group goes on below an `RMK` remark is never rolled, and is left as it was. No
+   roll writes such a draft.
 
 ## Other rules
 
@@ -20,6 +22,9 @@ None.
   refused, unless they're in a remark.
 - A remark ends with its line, at a CR or an LF, and not at a form feed or U+2028. A change that
   follows it on that line is part of the remark, since remarks often quote changes.
+- A word that goes on below an `RMK` remark is reported before any other mistake in the draft. That
+  includes a word that only looks like a keyword, such as `PROBABLY` or `FM1600`, and one that's below
+  a remark after the `=`. A real keyword begins a change, and a mistake in that is reported as usual.
 - There's no longest validity, since an outlook may run for weeks. So 1518/1424 ends next month.
 - The new start has to be within the validity, and before its end. It may be the current start.
 - A period includes its start but not its end, so one that ends at the new start has passed.

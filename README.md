@@ -47,8 +47,18 @@ share a line or wrap. A final `=` is optional.
 
 The elements are wind (`24010G25KT`), visibility (`4000`, `1 1/2SM`), weather (`-SHRA BR`, `NSW`) and
 cloud (`SCT008 BKN015CB`, `NSC`, `SKC`), and `CAVOK` stands for the last three. Any other word is
-refused, unless it's in a remark. A remark begins with `RMK` or `#`, and runs to the end of its line. If it
-wraps, begin each line with `RMK` or `#`, or a word such as `TSRA` on the next will be read as weather.
+refused, unless it's in a remark. A remark begins with `RMK` or `#`, and runs to the end of its line.
+
+**A group may not go on below an `RMK` remark,** since that line could be the rest of the remark. A
+group is one change, or the heading and the opening conditions together. So once the forecast has
+begun, the next word after an `RMK` remark, past any blank lines and other remarks, has to begin a new
+change or be the final `=`. `TEMPO` after `PROB30` doesn't begin one. Otherwise the draft is refused,
+whatever the new start. Begin that line with `RMK` if it's part of the remark, or else move the remark
+below the end of the group.
+
+A group may go on below a `#` remark. So a wrapped `#` remark is still read as forecast, and so is a
+wrapped line of an `RMK` remark that reads as a whole change. Begin each line of a remark with `RMK`
+or `#`.
 
 A day before the forecast's first day is in the next month, however long this one is.
 
@@ -64,9 +74,11 @@ Two kinds of draft can be read two ways. Their roll is refused, and the message 
   taken for code, and each remark begins with one of those and runs just to the end of its line.
 - From the validity on, no word is skipped. Each change has the kind that its keyword says, the times
   that are written after it, and just the words of its own group.
+- A draft with an `RMK` remark between two words of one group is never accepted.
 
 This stops at the single word. Which element a word describes, and which time its digits give, are
-only tested. So are the heading, and that a well-formed draft is read and not refused.
+only tested. So are the heading, and that a well-formed draft is read and not refused, including one
+with `RMK` remarks between its groups or `#` remarks inside them.
 
 **Proved of the roll,** for any forecast that has been read (src/forecast.stet, in the terms of
 src/meaning.stet), and any new start within its validity:
@@ -93,8 +105,9 @@ Where two such ends are still to come, it's only tested that they stay in their 
 - A dry run changes no file, and any other run only replaces a file whole.
 
 **Checked on every run,** before the file is saved: the new text reads back as the rolled forecast,
-with the same remarks in the same order. It's proved that no text comes out of a roll without meeting
-that. Writing the text isn't proved, so a slip there would stop the run and leave the draft as it was.
+with the same remarks in the same order, and no `RMK` remark inside a group. It's proved that no text
+comes out of a roll without meeting that. Writing the text isn't proved, so a slip there would stop
+the run and leave the draft as it was.
 
 **Only tested,** besides: keeping the layout, the summary, the messages and their line numbers, and
 that it's the rolled text that is saved.
@@ -102,6 +115,7 @@ that it's the rolled text that is saved.
 - Their rolls, and those of every draft of three changes from a small set around a month's last
   midnight, are compared with a model that has its own reader and calendar. It also says which must
   be refused.
+- With `RMK` remarks put inside their groups, they have to be refused at the first word that goes on.
 - Doing as the refusal of an ambiguous draft says has to get it rolled.
 - Each form of word is tried, with every slip of one character.
 - Simulations check that a crash, a failing disk or a second roll at the same moment leaves a whole

@@ -76,6 +76,7 @@ pub fn read_draft(text: Str) -> Draft {
   }
 
   layout = Layout.new(text)
+  refuse_if_group_goes_on(layout)
   var reader = Reader { words: layout.words }
   station = reader.station()
   validity_word = reader.period_word()
@@ -87,6 +88,7 @@ pub fn read_draft(text: Str) -> Draft {
   opening_words = Span { from: opening_from, to: reader.at }
 
   prove opening_words.from == validity_word.at + 1
+  prove go_on(layout.words, 1, opening_words.to)
   var groups = List<Group>()
   while not reader.is_at_end() {
     invariant fit_month(groups, reader.shortest_month)
@@ -95,6 +97,7 @@ pub fn read_draft(text: Str) -> Draft {
     invariant has_all_days(layout.words, validity_word, groups, reader.shortest_month)
     invariant every group in groups { is_read_from(layout.words, first_day, group) }
     invariant follow_on(groups, opening_words.to, reader.at)
+    invariant every group in groups { go_on(layout.words, group.words.from + 1, group.words.to) }
 
     groups.push(reader.group(first_day))
   }
@@ -121,6 +124,40 @@ pub fn read_draft(text: Str) -> Draft {
     groups,
     forecast,
     shortest_month: reader.shortest_month,
+  }
+}
+
+// Whether this word begins the forecast or a change, or is the final =. A word such as PROBABLY
+// doesn't, though `starts_group` takes it for a mistyped keyword.
+fn may_follow_rmk(words: [Word], at: Size) -> Bool {
+  if at == 0 { return true }
+  word = words[at].text
+  if word == end_sign { return at == words.size - 1 }
+  if word is "TEMPO" | "INTER" { return not codes.fits(words[at - 1].text, "PROB##") }
+  word == "BECMG" or codes.fits(word, "PROB##") or codes.fits(word, "FM######")
+}
+
+// Whether the words from one position up to another all go on with a group that has begun.
+spec fn go_on(words: [Word], from: Int, to: Int) -> Bool {
+  0 <= from and to <= words.size and every at in from..to { not may_follow_rmk(words, at) }
+}
+
+// The line below an RMK remark may be the rest of that remark, and so can't be trusted as weather.
+// This comes before the words are read, so that it gives the same advice whatever they are.
+fn refuse_if_group_goes_on(layout: Layout) {
+  claim succeeds == every at in 0..layout.words.size {
+    if layout.has_rmk_before(at) { may_follow_rmk(layout.words, at) }
+  }
+
+  words = layout.words
+  for at in layout.positions_after_rmk() {
+    if at < words.size and not may_follow_rmk(words, at) {
+      fail Problem {
+        line_number: words[at].line_number,
+        message: "\"{words[at].text}\" goes on below an RMK remark; begin this line with RMK if it's"
+          + " part of the remark, or else move the remark below the end of the group",
+      }
+    }
   }
 }
 
@@ -167,7 +204,10 @@ fn is_station(word: Str) -> Bool {
 
 // Reads the heading, up to the validity.
 fn Reader.station(edit self) -> Text {
+  proved require @at == 0
+
   claim @words == old @words and @shortest_month == old @shortest_month
+  claim if succeeds { @at > 0 and go_on(@words, 1, @at) }
 
   _ = @accept("TAF")
   _ = @accept("AMD") or @accept("COR")
@@ -184,6 +224,8 @@ fn Reader.period_word(edit self) -> PeriodWord {
       and @at == result.at + 1
       and times.parse_period(@words[result.at].text) == (result.start, result.end)
   }
+
+  claim if succeeds and old @at > 0 { go_on(@words, old @at, @at) }
 
   (start, end) = times.parse_period(@next_word()) else fail @expected("a period such as 3018/0106")
   @shortest_month = max(@shortest_month, max(start.day, end.day))
@@ -208,6 +250,7 @@ fn starts_group(word: Str) -> Bool {
 // Reads the rest of a group.
 fn Reader.elements(edit self) -> Elements {
   claim if succeeds { spell_out(@words, old @at, @at, result) }
+  claim if succeeds and old @at > 0 { go_on(@words, old @at, @at) }
 
   var elements = Elements {}
   while not @is_at_end() and not starts_group(@next_word()) {
@@ -221,6 +264,7 @@ fn Reader.elements(edit self) -> Elements {
 
 fn Reader.conditions(edit self) -> Conditions {
   claim if succeeds { spell_out_whole(@words, old @at, @at, result) }
+  claim if succeeds and old @at > 0 { go_on(@words, old @at, @at) }
 
   from = @at
   elements = @elements()
@@ -234,6 +278,7 @@ fn Reader.group(edit self, first_day: Day) -> Group {
       and result.words.to == @at
   }
 
+  claim if succeeds { go_on(@words, old @at + 1, @at) }
   claim @shortest_month >= old @shortest_month
   claim if succeeds {
     @shortest_month == old @shortest_month or names_day(@words, result, @shortest_month)

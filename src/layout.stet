@@ -20,6 +20,7 @@ pub data Span { from: Size, to: Size } where from <= to
 data Line { indent: Text, words: Span, tail: Text, ending: Text }
 
 pub type Layout { mark: Text, lines: List<Line>, pub readonly words: List<Word> }
+  claim every line in @lines { is_whole_line(line) }
 
 // The new text of each of a layout's words. An empty one is removed.
 pub type Wording { texts: List<Text> }
@@ -92,7 +93,6 @@ pub fn Layout.new(text: Str) -> Layout {
   // words for a remark.
   claim result.mark.bytes + source_of(result.lines, result.words) == text.bytes
   claim every word in result.words { is_code(word) }
-  claim every line in result.lines { is_whole_line(line) }
 
   // So a remark can't stop short of its line's end, and no text can hide in the mark.
   claim every at in 0..result.lines.size - 1 { result.lines[at].ending != "" }
@@ -167,6 +167,13 @@ pub fn Layout.remarks(self) -> List<Str> {
   claim result.size == @lines.count(line => line.remark() != "")
 
   @lines.map(line => line.remark()).filter(remark => not remark.is_empty())
+}
+
+// Returns the position of the next word after each RMK remark, which may be past the last word.
+pub fn Layout.positions_after_rmk(self) -> List<Size> {
+  claim every at: Size { result.has(at) == @has_rmk_before(at) }
+
+  @lines.filter(line => line.remark().starts_with("RMK")).map(line => line.words.to)
 }
 
 pub fn Layout.wording(self) -> Wording { Wording { texts: @words.map(word => word.text) } }
