@@ -87,6 +87,7 @@ pub fn read_draft(text: Str) -> Draft {
   opening = reader.conditions()
   opening_words = Span { from: opening_from, to: reader.at }
 
+  // The heading, the validity and the opening conditions make one unbroken group.
   prove opening_words.from == validity_word.at + 1
   prove go_on(layout.words, 1, opening_words.to)
   var groups = List<Group>()
@@ -97,6 +98,8 @@ pub fn read_draft(text: Str) -> Draft {
     invariant has_all_days(layout.words, validity_word, groups, reader.shortest_month)
     invariant every group in groups { is_read_from(layout.words, first_day, group) }
     invariant follow_on(groups, opening_words.to, reader.at)
+
+    // Only a group's first word may follow an RMK remark, so none was inside a group.
     invariant every group in groups { go_on(layout.words, group.words.from + 1, group.words.to) }
 
     groups.push(reader.group(first_day))
