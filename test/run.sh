@@ -54,3 +54,16 @@ awk 'BEGIN {
 }' > expected
 "$PROGRAM" large 0100 > /dev/null
 cmp expected large
+
+# As many RMK remarks, of which only the last has wrapped. The draft is refused, and left as it was.
+awk 'BEGIN {
+  print "EGLL 3018/0124 24010KT CAVOK"
+  for (i = 0; i < 300000; i++) print "BECMG 3020/3022 7000 RMK SMALL RISK OF"
+  print "TSRA"
+}' > large
+cp large expected
+code=0
+"$PROGRAM" large 0100 2> error || code=$?
+test "$code" = 1
+grep -qF 'large:300002: "TSRA" goes on below an RMK remark' error
+cmp expected large
