@@ -173,7 +173,7 @@ pub fn Layout.remarks(self) -> List<Str> {
 pub fn Layout.positions_after_rmk(self) -> List<Size> {
   claim every at: Size { result.has(at) == @has_rmk_before(at) }
 
-  @lines.filter(line => line.remark().starts_with("RMK")).map(line => line.words.to)
+  @lines.filter_map(line => if line.remark().starts_with("RMK") { line.words.to } else { none })
 }
 
 pub fn Layout.wording(self) -> Wording { Wording { texts: @words.map(word => word.text) } }
