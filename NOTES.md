@@ -15,16 +15,20 @@ None.
 6. My draft is rolled completely or left as it was. A word that isn't understood is never guessed at.
 7. A draft in which a group goes on below an `RMK` remark is never rolled, and is left as it was. No
    roll writes such a draft.
+8. A roll keeps every temperature from the new start on, unaltered and in its order, whatever it was
+   written after, and leaves no earlier one.
+9. Every remaining hour has the same prevailing and possible wind shear as before.
 
 ## Other rules
 
-- A draft is a TAF. Groups for temperature, wind shear, icing, turbulence, pressure and the like are
-  refused, unless they're in a remark.
+- A draft is a TAF. Groups for icing, turbulence, pressure and the like are refused, unless they're in
+  a remark.
 - A remark ends with its line, at a CR or an LF, and not at a form feed or U+2028. A change that
   follows it on that line is part of the remark, since remarks often quote changes.
 - A word that goes on below an `RMK` remark is reported before any other mistake in the draft. That
-  includes a word that only looks like a keyword, such as `PROBABLY` or `FM1600`, and one that's below
-  a remark after the `=`. A real keyword begins a change, and a mistake in that is reported as usual.
+  includes a word that only looks like a keyword, such as `PROBABLY` or `FM1600`, a malformed
+  temperature, and a word that's below a remark after the `=`. A real keyword or temperature begins a
+  group, and a mistake in that is reported as usual.
 - There's no longest validity, since an outlook may run for weeks. So 1518/1424 ends next month.
 - The new start has to be within the validity, and before its end. It may be the current start.
 - A period includes its start but not its end, so one that ends at the new start has passed.
@@ -40,14 +44,25 @@ None.
   opening line, and the draft names no later day that settles it. Likewise for 2824 and 2924.
 - A change that lies outside the validity, even in part, is refused. A validity that ends at 3024
   admits a change that ends at 0100, unless the draft names the 31st. Likewise for 2824 and 2924.
-- An end may be hour 24, and a start may not. A draft names no month, so a day such as the 31st is
-  taken on trust.
-- The opening line and each FM have to give wind and visibility. Weather or cloud that an FM leaves
-  out isn't inherited.
+- A temperature has to be within the validity, and may be at its very start or end. That end is judged
+  as a change's is, so 3024 admits `TN05/0100Z`, unless the draft names the 31st.
+- A temperature's day is one that the draft names, even if the roll drops it. So `TX03/3106Z` shows that
+  the month has 31 days.
+- Temperatures aren't checked against each other, and no new maximum or minimum is worked out.
+- A temperature ends the group before it. If that group isn't whole yet, the refusal gives the
+  temperature's line. If it is, and goes on, the refusal gives the line of the word that goes on.
+- An end may be hour 24, and a start or a temperature may not. A draft names no month, so a day such
+  as the 31st is taken on trust.
+- The opening line and each FM have to give wind and visibility. Weather, cloud or wind shear that an
+  FM leaves out isn't inherited.
+- A group gives wind shear at most once. Only an FM ends it: a BECMG that doesn't give it leaves it in
+  force, even one that alters the wind or says CAVOK.
 - An element is replaced whole, so a BECMG's cloud replaces every layer.
-- The opening conditions are only rewritten if they change, and then on one line, in the usual order.
-  CAVOK counts as `9999 NSW NSC`, so `3000 BR` turns it into `3000 BR NSC`, and those three together
-  are written as CAVOK.
-- The remark of a change that has passed stays where it was, on a line of its own if need be.
+- The opening conditions are only rewritten if they change, and then on one line, in the usual order,
+  with wind shear last. CAVOK counts as `9999 NSW NSC`, so `3000 BR` turns it into `3000 BR NSC`, and
+  those three together are written as CAVOK.
+- A remark or a temperature that follows a change that has passed stays where it was, on a line of its
+  own if need be.
+- The summary only mentions temperatures if some were dropped, as in `, 2 temperatures dropped`.
 - The issue time, and any time inside a remark, are left as they are.
 - A draft is UTF-8. Its line endings and any byte-order mark are kept.
