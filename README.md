@@ -45,9 +45,10 @@ share a line or wrap. A final `=` is optional.
 | `BECMG DDHH/DDHH` | Alters the elements that it names, by the period's end. | Those elements go into the opening line. |
 | `TEMPO`, `INTER`, `PROB30` or `PROB30 TEMPO`, then `DDHH/DDHH` | A temporary spell. | It's dropped. |
 
-The elements are wind (`24010G25KT`), visibility (`4000`, `1 1/2SM`), weather (`-SHRA BR`, `NSW`) and
-cloud (`SCT008 BKN015CB`, `NSC`, `SKC`), and `CAVOK` stands for the last three. Any other word is
-refused, unless it's in a remark. A remark begins with `RMK` or `#`, and runs to the end of its line.
+The elements are wind (`24010G25KT`), visibility (`4000`, `1 1/2SM`), weather (`-SHRA BR`, `NSW`),
+cloud (`SCT008 BKN015CB`, `NSC`, `SKC`) and wind shear (`WS020/27045KT`). `CAVOK` stands for
+visibility, weather and cloud. Any other word is refused, unless it's in a remark. A remark begins with
+`RMK` or `#`, and runs to the end of its line.
 
 **A group may not go on below an `RMK` remark,** since that line could be the rest of the remark. A
 group is one change, or the heading and the opening conditions together. So once the forecast has

@@ -6,6 +6,7 @@ pub table Element | label: Str {
   visibility      | "visibility"
   weather         | "weather"
   cloud           | "cloud"
+  shear           | "wind shear"
 }
 
 const wind_units: [Str] = ["KT", "MPS", "KMH"]
@@ -65,6 +66,12 @@ fn is_cloud_layer(word: Str) -> Bool {
   fits_any(height, ["###", "///"]) and cloud_types.has(rest.trim_prefix(height))
 }
 
+// Such as WS020/27045KT.
+fn is_shear(word: Str) -> Bool {
+  height = word.first_bytes(6)
+  fits(height, "WS###/") and is_wind(word.trim_prefix(height))
+}
+
 // These words say that there's nothing to report of an element.
 pub fn is_absence(word: Str) -> Bool { word is "NSW" | "NSC" | "SKC" }
 
@@ -76,5 +83,6 @@ pub fn element_of(word: Str) -> Element? {
   if is_visibility(word) { return :visibility }
   if word == "NSW" or is_weather(word) { return :weather }
   if word is "NSC" | "SKC" or is_cloud_layer(word) { return :cloud }
+  if is_shear(word) { return :shear }
   none
 }

@@ -18,6 +18,10 @@ test "cloud" {
   expect element_of(word) == :cloud
 }
 
+test "wind shear" {
+  expect element_of(each("WS020/27045KT", "WS005/VRB15G25MPS", "WS100/180P99KMH")) == :shear
+}
+
 test "a near miss is nothing" {
   word = each(
     "",
@@ -40,6 +44,9 @@ test "a near miss is nothing" {
     "3018/3020",
     "2é010KT",
     "BKN0é",
+    "WS020/",
+    "WS02é/27045KT",
+    "WS020/WS020/27045KT",
   )
   expect element_of(word) is none
 }
@@ -50,7 +57,10 @@ fn all_forms() -> Map<Text, Element> {
   for direction in ["000", "VRB"] {
     for speed in ["00", "000", "P00"] {
       for gust in ["", "G00", "G000", "GP00"] {
-        for unit in ["KT", "MPS", "KMH"] { forms["{direction}{speed}{gust}{unit}"] = :wind }
+        for unit in ["KT", "MPS", "KMH"] {
+          forms["{direction}{speed}{gust}{unit}"] = :wind
+          forms["WS000/{direction}{speed}{gust}{unit}"] = :shear
+        }
       }
     }
   }

@@ -3,8 +3,8 @@ import ./codes { Element }
 import ./reading { gives, is_understood, joined, named }
 
 // The whole of the weather, with each element in the forecaster's own words. `weather` is NSW if
-// there's none, and `cloud` is empty if the forecaster didn't give it.
-pub data Conditions { wind: Text, visibility: Text, weather: Text, cloud: Text }
+// there's none, and `cloud` or `shear` is empty if the forecaster didn't give it.
+pub data Conditions { wind: Text, visibility: Text, weather: Text, cloud: Text, shear: Text = "" }
 
 // The elements that a change names. It leaves the others as they are.
 pub data Elements {
@@ -12,6 +12,7 @@ pub data Elements {
   visibility: Text? = none,
   weather: Text? = none,
   cloud: Text? = none,
+  shear: Text? = none,
 }
 
 pub type Mistake = unknown(Text) | conflict(Element, Text) | missing(Element)
@@ -28,6 +29,7 @@ pub fn Conditions.altered_by(self, elements: Elements) -> Conditions {
     visibility: elements.visibility else @visibility,
     weather: elements.weather else @weather,
     cloud: elements.cloud else @cloud,
+    shear: elements.shear else @shear,
   }
 }
 
@@ -37,6 +39,7 @@ pub fn Conditions.get(self, element: Element) -> Str {
     :visibility => @visibility
     :weather => @weather
     :cloud => @cloud
+    :shear => @shear
   }
 }
 
@@ -46,17 +49,21 @@ pub fn Elements.get(self, element: Element) -> Str? {
     :visibility => @visibility
     :weather => @weather
     :cloud => @cloud
+    :shear => @shear
   }
 }
 
 pub fn Conditions.text(self) -> Text {
+  var text = copy @wind
   if @visibility == good_visibility and @weather == no_weather and @cloud == no_cloud {
-    return "{@wind} CAVOK"
+    text.add(" CAVOK")
+  } else {
+    text.add(" {@visibility}")
+    if @weather != no_weather { text.add(" {@weather}") }
+    if not @cloud.is_empty() { text.add(" {@cloud}") }
   }
 
-  var text = "{@wind} {@visibility}"
-  if @weather != no_weather { text.add(" {@weather}") }
-  if not @cloud.is_empty() { text.add(" {@cloud}") }
+  if not @shear.is_empty() { text.add(" {@shear}") }
   text
 }
 
@@ -83,6 +90,7 @@ fn Elements.add_as(edit self, element: Element, word: Str) {
     :visibility => @visibility
     :weather => @weather
     :cloud => @cloud
+    :shear => @shear
   }
 
   if edit words is some(earlier) {
@@ -104,5 +112,6 @@ pub fn Elements.complete(self) -> Conditions {
     visibility: @visibility else fail Mistake.missing(:visibility),
     weather: @weather else no_weather,
     cloud: @cloud else "",
+    shear: @shear else "",
   }
 }

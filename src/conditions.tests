@@ -32,6 +32,13 @@ test "cloud that wasn't given isn't made up" {
   expect altered("00000KT 0100 FG", "9999 NSW") == "00000KT 9999"
 }
 
+test "wind shear lasts until a change gives another, and is written last" {
+  before = "WS015/19045KT 09012KT 4000 BR OVC012"
+  expect altered(before, "12015KT") == "12015KT 4000 BR OVC012 WS015/19045KT"
+  expect altered(before, "CAVOK") == "09012KT CAVOK WS015/19045KT"
+  expect altered(before, "WS020/22040KT") == "09012KT 4000 BR OVC012 WS020/22040KT"
+}
+
 test "a group can't contradict itself" {
   expect elements("24010KT 30015KT") fails Mistake.conflict(:wind, "30015KT")
   expect elements("4000 9999") fails Mistake.conflict(:visibility, "9999")
@@ -45,4 +52,5 @@ test "a group can't contradict itself" {
 
 expect elements("24010KT DRIZZLE") fails Mistake.unknown("DRIZZLE")
 expect elements("9999 SCT030").complete() fails Mistake.missing(:wind)
+expect elements("WS020/27045KT 9999").complete() fails Mistake.missing(:wind)
 expect elements("24010KT SCT030").complete() fails Mistake.missing(:visibility)

@@ -192,6 +192,8 @@ fn Reader.expected(self, wanted: Str) -> Problem {
 
 fn Reader.mistake(self, at: Int, mistake: Mistake) -> Problem {
   message = match mistake {
+    :unknown(word) if word.starts_with("WS") =>
+      "expected wind shear such as WS020/27045KT, but found \"{word}\""
     :unknown(word) =>
       "\"{word}\" isn't wind, visibility, weather or cloud; a remark begins with RMK or #"
     :conflict(element, word) => "\"{word}\" conflicts with the {element.label} given before it"

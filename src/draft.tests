@@ -48,25 +48,32 @@ test "a mistake in the heading" {
   expect complaint("EGLL 3018/0124 9999") == "1: the opening line and each FM have to give the wind"
 }
 
-table BadChange | text: Str                             | message: Str {
-  unknown       | "TEMP0 3020/3022 RA"                  | `"TEMP0" isn't wind, visibility, weather or cloud; a remark begins with RMK or #`
-  conflict      | "BECMG 3020/3022 4000 3000"           | `"3000" conflicts with the visibility given before it`
-  partial       | "FM302000 24010KT"                    | "the opening line and each FM have to give the visibility"
-  empty         | "BECMG 3020/3022\nTEMPO 3020/3022 RA" | "no conditions follow this time"
-  no_period     | "TEMPO RA"                            | `expected a period such as 3018/0106, but found "RA"`
-  no_minutes    | "FM3020 24010KT CAVOK"                | `expected a time such as FM301830, but found "FM3020"`
-  bad_chance    | "PROB3 3020/3022 RA"                  | `expected a chance such as PROB30, but found "PROB3"`
-  chance_becmg  | "PROB30 BECMG 3020/3022 RA"           | `expected a period such as 3018/0106, but found "BECMG"`
-  backward      | "TEMPO 0102/3022 RA"                  | "0102/3022 doesn't end after it starts"
-  early         | "TEMPO 3017/3022 RA"                  | "3017/3022 isn't within the forecast's validity"
-  late          | "BECMG 0122/0201 RA"                  | "0122/0201 isn't within the forecast's validity"
-  day_before    | "FM292000 24010KT CAVOK"              | "FM292000 isn't within the forecast's validity"
-  second_draft  | "= TAF EGKK"                          | `expected only remarks after the =, but found "TAF"`
+table BadChange | text: Str                                        | message: Str {
+  unknown       | "TEMP0 3020/3022 RA"                             | `"TEMP0" isn't wind, visibility, weather or cloud; a remark begins with RMK or #`
+  conflict      | "BECMG 3020/3022 4000 3000"                      | `"3000" conflicts with the visibility given before it`
+  partial       | "FM302000 24010KT"                               | "the opening line and each FM have to give the visibility"
+  empty         | "BECMG 3020/3022\nTEMPO 3020/3022 RA"            | "no conditions follow this time"
+  no_period     | "TEMPO RA"                                       | `expected a period such as 3018/0106, but found "RA"`
+  no_minutes    | "FM3020 24010KT CAVOK"                           | `expected a time such as FM301830, but found "FM3020"`
+  bad_chance    | "PROB3 3020/3022 RA"                             | `expected a chance such as PROB30, but found "PROB3"`
+  chance_becmg  | "PROB30 BECMG 3020/3022 RA"                      | `expected a period such as 3018/0106, but found "BECMG"`
+  backward      | "TEMPO 0102/3022 RA"                             | "0102/3022 doesn't end after it starts"
+  early         | "TEMPO 3017/3022 RA"                             | "3017/3022 isn't within the forecast's validity"
+  late          | "BECMG 0122/0201 RA"                             | "0122/0201 isn't within the forecast's validity"
+  day_before    | "FM292000 24010KT CAVOK"                         | "FM292000 isn't within the forecast's validity"
+  bad_shear     | "TEMPO 3020/3022 WS20/27045KT"                   | `expected wind shear such as WS020/27045KT, but found "WS20/27045KT"`
+  second_shear  | "TEMPO 3020/3022 WS020/27045KT RA WS020/27045KT" | `"WS020/27045KT" conflicts with the wind shear given before it`
+  second_draft  | "= TAF EGKK"                                     | `expected only remarks after the =, but found "TAF"`
 }
 
 test "a mistake in a change" {
   bad = each(BadChange.all)
   expect complaint(heading + bad.text) == "2: {bad.message}"
+}
+
+test "icing, turbulence and pressure are refused" {
+  word = each("620304", "530005", "QNH2992INS", "Q1013")
+  expect complaint(heading + word).starts_with("2: \"{word}\" isn't wind")
 }
 
 test "a change can't end at 0100 if the draft names a day after its validity's last" {
@@ -85,6 +92,7 @@ fn conditions_of(whole: Whole) -> Conditions {
     visibility: whole.visibility,
     weather: whole.weather,
     cloud: whole.cloud,
+    shear: whole.shear,
   }
 }
 

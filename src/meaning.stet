@@ -38,6 +38,7 @@ spec fn overlaid(base: Conditions, elements: Elements) -> Conditions {
     visibility: elements.visibility else base.visibility,
     weather: elements.weather else base.weather,
     cloud: elements.cloud else base.cloud,
+    shear: elements.shear else base.shear,
   }
 }
 
@@ -93,6 +94,7 @@ pub spec fn words(conditions: Conditions, element: Element) -> Text {
     :visibility => conditions.visibility
     :weather => conditions.weather
     :cloud => conditions.cloud
+    :shear => conditions.shear
   }
 }
 
@@ -105,6 +107,7 @@ pub spec fn lasting_words(change: Change, element: Element) -> Text? {
       :visibility => elements.visibility
       :weather => elements.weather
       :cloud => elements.cloud
+      :shear => elements.shear
     }
     :spell(_, _, _) => none
   }

@@ -53,6 +53,7 @@ fn is_period(word: Str) -> Bool { word.size == 9 and word[4] == '/' }
 
 // The whole miles of 1 1/2SM are a number, and so are taken for visibility too.
 fn element_name(word: Str) -> Str {
+  if word.starts_with("WS") { return "shear" }
   if ["KT", "MPS", "KMH"].any(unit => word.ends_with(unit)) { return "wind" }
   if word.to_int() is not none or word.ends_with("SM") { return "visibility" }
   is_cloud = ["FEW", "SCT", "BKN", "OVC", "VV", "NSC", "SKC"].any(start => word.starts_with(start))

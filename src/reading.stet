@@ -17,7 +17,7 @@ pub spec fn gives(word: Str, element: Element) -> [u8] {
   }
 
   match element {
-    :wind => ""
+    :wind | :shear => ""
     :visibility => "9999"
     :weather => "NSW"
     :cloud => "NSC"
@@ -35,6 +35,7 @@ pub spec fn named(elements: Elements, element: Element) -> [u8]? {
     :visibility => elements.visibility
     :weather => elements.weather
     :cloud => elements.cloud
+    :shear => elements.shear
   }
 
   if text is some(words) { words.bytes } else { none }
@@ -57,13 +58,14 @@ pub spec fn spell_out(words: [Word], from: Int, to: Int, elements: Elements) -> 
     and every element: Element { named(elements, element) == said(words, from, to, element) }
 }
 
-// Weather and cloud that are left out aren't inherited.
+// Weather, cloud and wind shear that are left out aren't inherited.
 pub spec fn spell_out_whole(words: [Word], from: Int, to: Int, whole: Conditions) -> Bool {
   are_understood(words, from, to)
     and said(words, from, to, :wind) == whole.wind.bytes
     and said(words, from, to, :visibility) == whole.visibility.bytes
     and (said(words, from, to, :weather) else "NSW") == whole.weather.bytes
     and (said(words, from, to, :cloud) else "") == whole.cloud.bytes
+    and (said(words, from, to, :shear) else "") == whole.shear.bytes
 }
 
 pub spec fn is_period_from(

@@ -263,3 +263,37 @@ test "changes that end at a month's last midnight keep their order until then" {
   expect rolled(two_winds(30, "0100", "3024"), "3023")
     == "EGLL 3023/0124 24010KT 9999 SCT030\nBECMG 3023/0100 18005KT\nBECMG 3023/3024 30020KT\n"
 }
+
+const toronto = """
+  TAF CYYZ 150540Z 1506/1612 09012KT WS015/19045KT 3SM -SN OVC012
+    TEMPO 1506/1510 WS005/20060KT
+    BECMG 1509/1511 12015KT CAVOK
+    BECMG 1511/1514 WS020/22040KT
+    FM151800 24015G25KT P6SM BKN025=\n
+  """
+
+test "wind shear in a spell or in a BECMG that's under way doesn't prevail" {
+  expect rolled(toronto, "1512") == """
+    TAF CYYZ 150540Z 1512/1612 12015KT CAVOK WS015/19045KT
+      BECMG 1512/1514 WS020/22040KT
+      FM151800 24015G25KT P6SM BKN025=\n
+    """
+}
+
+test "a BECMG replaces wind shear, and an FM that leaves it out ends it" {
+  expect rolled(toronto, "1510").contains(" 1510/1612 09012KT WS015/19045KT 3SM -SN OVC012\n")
+  expect rolled(toronto, "1514").contains(" 1514/1612 12015KT CAVOK WS020/22040KT\n")
+  expect rolled(toronto, "1518") == "TAF CYYZ 150540Z 1518/1612 24015G25KT P6SM BKN025=\n"
+}
+
+test "the opening line is rewritten if only its wind shear changes" {
+  expect rolled("LHR 1506/1524 WS015/19045KT 24010KT CAVOK FM150800 24010KT CAVOK", "1508")
+    == "LHR 1508/1524 24010KT CAVOK"
+}
+
+test "a roll is refused if the wind shear depends on the month's length" {
+  text = "LHR 3018/0124 24010KT CAVOK\nBECMG 3022/0100 WS010/18040KT\nBECMG 3022/3024 WS020/27045KT"
+  message = "whether this wind shear or the one on line 2 prevails depends on the month;"
+    + " end this change at 0100 if it has 30 days, or else at 3100"
+  expect rolled(text, "0100") fails Problem { line_number: 3, message }
+}

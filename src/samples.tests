@@ -54,29 +54,33 @@ pub table Kind | keyword: Str {
 }
 
 // All of the weather, as the opening line or an FM gives it.
-pub table Whole | text: Str                           | wind: Str    | visibility: Str | weather: Str | cloud: Str {
-  fair          | "24010KT 9999 SCT030"               | "24010KT"    | "9999"          | "NSW"        | "SCT030"
-  clear         | "VRB02KT CAVOK"                     | "VRB02KT"    | "9999"          | "NSW"        | "NSC"
-  wet           | "18020KT 4000 -RA BR SCT008 BKN015" | "18020KT"    | "4000"          | "-RA BR"     | "SCT008 BKN015"
-  fog           | "00000KT 0200 FG"                   | "00000KT"    | "0200"          | "FG"         | ""
-  miles         | "27015G25KT P6SM SKC"               | "27015G25KT" | "P6SM"          | "NSW"        | "SKC"
-  shuffled      | "VV/// 1_1/2SM FZFG 09004MPS"       | "09004MPS"   | "1 1/2SM"       | "FZFG"       | "VV///"
+pub table Whole | text: Str                           | wind: Str    | visibility: Str | weather: Str | cloud: Str      | shear: Str {
+  fair          | "24010KT 9999 SCT030"               | "24010KT"    | "9999"          | "NSW"        | "SCT030"        | ""
+  clear         | "VRB02KT CAVOK"                     | "VRB02KT"    | "9999"          | "NSW"        | "NSC"           | ""
+  wet           | "18020KT 4000 -RA BR SCT008 BKN015" | "18020KT"    | "4000"          | "-RA BR"     | "SCT008 BKN015" | ""
+  fog           | "00000KT 0200 FG"                   | "00000KT"    | "0200"          | "FG"         | ""              | ""
+  miles         | "27015G25KT P6SM SKC"               | "27015G25KT" | "P6SM"          | "NSW"        | "SKC"           | ""
+  shuffled      | "VV/// 1_1/2SM FZFG 09004MPS"       | "09004MPS"   | "1 1/2SM"       | "FZFG"       | "VV///"         | ""
+  sheared       | "18012KT WS020/22055KT 5SM OVC025"  | "18012KT"    | "5SM"           | "NSW"        | "OVC025"        | "WS020/22055KT"
+  clear_sheared | "VRB02KT CAVOK WS015/19045KT"       | "VRB02KT"    | "9999"          | "NSW"        | "NSC"           | "WS015/19045KT"
 }
 
 // Some of the weather. An element that isn't named is empty.
-pub table Part | text: Str                     | wind: Str  | visibility: Str | weather: Str | cloud: Str {
-  gale         | "30035KT"                     | "30035KT"  | ""              | ""           | ""
-  calm         | "00000KMH"                    | "00000KMH" | ""              | ""           | ""
-  murk         | "1500"                        | ""         | "1500"          | ""           | ""
-  snow         | "SN"                          | ""         | ""              | "SN"         | ""
-  clearing     | "9999 NSW"                    | ""         | "9999"          | "NSW"        | ""
-  lowering     | "OVC004"                      | ""         | ""              | ""           | "OVC004"
-  clear        | "CAVOK"                       | ""         | "9999"          | "NSW"        | "NSC"
-  storm        | "VRB30KT 0800 +TSRA BKN010CB" | "VRB30KT"  | "0800"          | "+TSRA"      | "BKN010CB"
-  haze         | "2_1/4SM HZ"                  | ""         | "2 1/4SM"       | "HZ"         | ""
-  dense        | "M1/4SM VV001"                | ""         | "M1/4SM"        | ""           | "VV001"
-  showers      | "FEW020TCU VCSH BKN100 10SM"  | ""         | "10SM"          | "VCSH"       | "FEW020TCU BKN100"
-  lifting      | "NSC"                         | ""         | ""              | ""           | "NSC"
+pub table Part | text: Str                     | wind: Str  | visibility: Str | weather: Str | cloud: Str         | shear: Str {
+  gale         | "30035KT"                     | "30035KT"  | ""              | ""           | ""                 | ""
+  calm         | "00000KMH"                    | "00000KMH" | ""              | ""           | ""                 | ""
+  murk         | "1500"                        | ""         | "1500"          | ""           | ""                 | ""
+  snow         | "SN"                          | ""         | ""              | "SN"         | ""                 | ""
+  clearing     | "9999 NSW"                    | ""         | "9999"          | "NSW"        | ""                 | ""
+  lowering     | "OVC004"                      | ""         | ""              | ""           | "OVC004"           | ""
+  clear        | "CAVOK"                       | ""         | "9999"          | "NSW"        | "NSC"              | ""
+  storm        | "VRB30KT 0800 +TSRA BKN010CB" | "VRB30KT"  | "0800"          | "+TSRA"      | "BKN010CB"         | ""
+  haze         | "2_1/4SM HZ"                  | ""         | "2 1/4SM"       | "HZ"         | ""                 | ""
+  dense        | "M1/4SM VV001"                | ""         | "M1/4SM"        | ""           | "VV001"            | ""
+  showers      | "FEW020TCU VCSH BKN100 10SM"  | ""         | "10SM"          | "VCSH"       | "FEW020TCU BKN100" | ""
+  lifting      | "NSC"                         | ""         | ""              | ""           | "NSC"              | ""
+  aloft        | "WS005/20060KT"               | ""         | ""              | ""           | ""                 | "WS005/20060KT"
+  squall       | "WS010/VRB20G30MPS 27012MPS"  | "27012MPS" | ""              | ""           | ""                 | "WS010/VRB20G30MPS"
 }
 
 fn if_named(words: Str) -> Text? {
@@ -89,6 +93,7 @@ pub fn Part.elements(self) -> Elements {
     visibility: if_named(@visibility),
     weather: if_named(@weather),
     cloud: if_named(@cloud),
+    shear: if_named(@shear),
   }
 }
 
