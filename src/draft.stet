@@ -8,6 +8,7 @@ import ./reading {
   follow_on, has_all_days, has_month_of, has_no_rmk_in_a_group, is_kind_from, is_read_from,
   is_read_rightly, names_day, names_no_day_after, spell_out, spell_out_whole,
 }
+import ./temperatures { Temperature }
 import ./times { Day, MonthLength, Period, Stamp, is_in_gap }
 
 // Why a draft can't be read or rolled.
@@ -19,6 +20,9 @@ pub data PeriodWord { at: Size, start: Stamp, end: Stamp }
 // A change as it's written. An FM has no period.
 pub data Group { change: Change, line_number: Int, words: Span, period: PeriodWord? }
 
+// A temperature, and its position in the draft's words.
+pub data TemperatureWord { at: Size, temperature: Temperature }
+
 // A draft names no month, but its month has at least `shortest_month` days.
 pub data Draft {
   layout: Layout,
@@ -26,6 +30,7 @@ pub data Draft {
   validity: PeriodWord,
   opening_words: Span,
   groups: List<Group>,
+  temperature_words: List<TemperatureWord>,
   forecast: Forecast,
   shortest_month: MonthLength,
 }
@@ -90,7 +95,7 @@ pub fn read_draft(text: Str) -> Draft {
   // The heading, the validity and the opening conditions make one unbroken group.
   prove opening_words.from == validity_word.at + 1
   prove go_on(layout.words, 1, opening_words.to)
-  var groups = List<Group>()
+  var groups = List<Group>(), temperature_words = List<TemperatureWord>()
   while not reader.is_at_end() {
     invariant fit_month(groups, reader.shortest_month)
       and not is_in_gap(validity.end, reader.shortest_month)
@@ -102,7 +107,11 @@ pub fn read_draft(text: Str) -> Draft {
     // Only a group's first word may follow an RMK remark, so none was inside a group.
     invariant every group in groups { go_on(layout.words, group.words.from + 1, group.words.to) }
 
-    groups.push(reader.group(first_day))
+    if temperatures.has_keyword(reader.next_word()) {
+      temperature_words.push(reader.temperature(first_day))
+    } else {
+      groups.push(reader.group(first_day))
+    }
   }
 
   if reader.accept(end_sign) and reader.at < layout.words.size {
@@ -118,25 +127,35 @@ pub fn read_draft(text: Str) -> Draft {
     reader.refuse_if_outside(group, validity)
   }
 
-  forecast = Forecast.new(validity, opening, groups.map(group => group.change))
+  for word in temperature_words {
+    if not validity.reaches(word.temperature.time, reader.shortest_month) {
+      fail reader.outside_validity(word.at)
+    }
+  }
+
+  changes = groups.map(group => group.change)
+  forecast =
+    Forecast.new(validity, opening, changes, temperature_words.map(word => word.temperature))
   Draft {
     layout,
     station,
     validity: validity_word,
     opening_words,
     groups,
+    temperature_words,
     forecast,
     shortest_month: reader.shortest_month,
   }
 }
 
-// Whether this word begins the forecast or a change, or is the final =. A word such as PROBABLY
-// doesn't, though `starts_group` takes it for a mistyped keyword.
+// Whether this word begins the forecast or a change, or is a temperature or the final =. A word
+// such as PROBABLY isn't, though `starts_group` takes it for a mistyped keyword.
 fn may_follow_rmk(words: [Word], at: Size) -> Bool {
   if at == 0 { return true }
   word = words[at].text
   if word == end_sign { return at == words.size - 1 }
   if word is "TEMPO" | "INTER" { return not codes.fits(words[at - 1].text, "PROB##") }
+  if temperatures.stamp_of(word) is not none { return true }
   word == "BECMG" or codes.fits(word, "PROB##") or codes.fits(word, "FM######")
 }
 
@@ -188,6 +207,10 @@ fn Reader.problem(self, at: Int, message: Str) -> Problem {
 fn Reader.expected(self, wanted: Str) -> Problem {
   found = if @at < @words.size { "\"{@next_word()}\"" } else { "the end of the draft" }
   @problem(@at, "expected {wanted}, but found {found}")
+}
+
+fn Reader.outside_validity(self, at: Size) -> Problem {
+  @problem(at, "{@words[at].text} isn't within the forecast's validity")
 }
 
 fn Reader.mistake(self, at: Int, mistake: Mistake) -> Problem {
@@ -249,7 +272,10 @@ fn Reader.period(self, word: PeriodWord, first_day: Day) -> Period {
 }
 
 fn starts_group(word: Str) -> Bool {
-  word is "BECMG" | "TEMPO" | "INTER" or word.starts_with("PROB") or word.starts_with("FM")
+  word is "BECMG" | "TEMPO" | "INTER"
+    or word.starts_with("PROB")
+    or word.starts_with("FM")
+    or temperatures.has_keyword(word)
 }
 
 // Reads the rest of a group.
@@ -308,10 +334,22 @@ fn Reader.refuse_if_outside(self, group: Group, validity: Period) {
     :gradual(period, _) | :spell(period, _, _) => validity.covers(period, @shortest_month)
   }
 
-  at = group.period?.at else group.words.from
   if not is_within {
-    fail @problem(at, "{@words[at].text} isn't within the forecast's validity")
+    fail @outside_validity(group.period?.at else group.words.from)
   }
+}
+
+// A temperature is a group of its own, so the group before it can't go on.
+fn Reader.temperature(edit self, first_day: Day) -> TemperatureWord {
+  word = copy @next_word()
+  stamp = temperatures.stamp_of(word) else fail @expected("a temperature such as TX14/1515Z")
+  @shortest_month = max(@shortest_month, stamp.day)
+  @at += 1
+  if not @is_at_end() and not starts_group(@next_word()) {
+    fail @expected("a temperature, a change or the final = after {word}")
+  }
+
+  TemperatureWord { at: @at - 1, temperature: Temperature { word, time: stamp.time(first_day) } }
 }
 
 fn Reader.replacement(edit self, first_day: Day) -> Change {

@@ -63,6 +63,12 @@ table BadChange | text: Str                                        | message: St
   day_before    | "FM292000 24010KT CAVOK"                         | "FM292000 isn't within the forecast's validity"
   bad_shear     | "TEMPO 3020/3022 WS20/27045KT"                   | `expected wind shear such as WS020/27045KT, but found "WS20/27045KT"`
   second_shear  | "TEMPO 3020/3022 WS020/27045KT RA WS020/27045KT" | `"WS020/27045KT" conflicts with the wind shear given before it`
+  hour_24       | "TX14/3024Z"                                     | `expected a temperature such as TX14/1515Z, but found "TX14/3024Z"`
+  early_minimum | "TN05/3017Z"                                     | "TN05/3017Z isn't within the forecast's validity"
+  late_maximum  | "TX14/0201Z"                                     | "TX14/0201Z isn't within the forecast's validity"
+  goes_on       | "TX14/3020Z RA"                                  | `expected a temperature, a change or the final = after TX14/3020Z, but found "RA"`
+  before_period | "TEMPO TX14/3020Z 3020/3022 RA"                  | `expected a period such as 3018/0106, but found "TX14/3020Z"`
+  after_sign    | "= TX14/3020Z"                                   | `expected only remarks after the =, but found "TX14/3020Z"`
   second_draft  | "= TAF EGKK"                                     | `expected only remarks after the =, but found "TAF"`
 }
 
@@ -84,6 +90,22 @@ test "a change can't end at 0100 if the draft names a day after its validity's l
   expect complaint("EGLL {day}18/{day + 1}00 24010KT CAVOK{late}") == outside
   expect complaint("EGLL {day}18/{day}24 24010KT CAVOK{late}TEMPO {day}20/{day + 1}00 SN")
     == outside
+}
+
+expect complaint(heading + "TN05/3018Z TX14/0200Z") == "no complaint"
+
+test "a temperature can't be at 0100 if the draft names a day after its validity's last" {
+  day = each(28..=30)
+  text = "EGLL {day}18/{day}24 24010KT CAVOK\nTN05/0100Z\n"
+  outside = "2: TN05/0100Z isn't within the forecast's validity"
+  expect complaint(text) == "no complaint"
+  expect complaint(text.replace("0100Z", "0101Z")) == outside.replace("0100Z", "0101Z")
+  expect complaint(text + each("TEMPO {day}20/{day + 1}00 SN", "TX09/{day + 1}00Z")) == outside
+}
+
+test "a temperature's day can put a change outside the validity" {
+  expect complaint("EGLL 3018/3024 24010KT CAVOK\nTEMPO 3022/0100 RA\nTN05/3100Z")
+    == "2: 3022/0100 isn't within the forecast's validity"
 }
 
 fn conditions_of(whole: Whole) -> Conditions {

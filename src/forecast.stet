@@ -7,6 +7,7 @@ import ./meaning {
   all_prevail, ends_at, has_set, is_in_order, is_moved, is_overridden_by, lasting_words,
   may_precede, possible, prevailing, prevails, says_the_same, starts_at, words,
 }
+import ./temperatures { Temperature }
 import ./times { MonthLength, Period, Time }
 
 pub type Change =
@@ -70,6 +71,7 @@ pub type Forecast {
   pub readonly validity: Period,
   pub readonly opening: Conditions,
   pub readonly changes: List<Change>,
+  pub readonly temperatures: List<Temperature>,
 }
   claim is_in_order(@changes)
 
@@ -81,7 +83,12 @@ fn order_of_effect(changes: [Change]) -> List<Int> {
 }
 
 // The changes can come in any order. Of two that take effect together, the later in the list wins.
-pub fn Forecast.new(validity: Period, take opening: Conditions, changes: [Change]) -> Forecast {
+pub fn Forecast.new(
+  validity: Period,
+  take opening: Conditions,
+  changes: [Change],
+  take temperatures: List<Temperature> = [],
+) -> Forecast {
   claim result.validity == validity and result.opening == old opening
   claim is_permutation(result.changes, changes)
 
@@ -94,7 +101,7 @@ pub fn Forecast.new(validity: Period, take opening: Conditions, changes: [Change
   order = order_of_effect(changes)
   sorted = order.map(at => changes[at])
   proof sorting_keeps_what_prevails(opening, changes, order, sorted)
-  Forecast { validity, opening, changes: sorted }
+  Forecast { validity, opening, changes: sorted, temperatures }
 }
 
 pub fn Forecast.rolled(self, start: Time) -> Forecast {
@@ -154,7 +161,13 @@ pub fn Forecast.rolled(self, start: Time) -> Forecast {
     }
   }
 
-  Forecast { validity: Period { start, end: @validity.end }, opening, changes: remaining }
+  temperatures = @temperatures.filter(temperature => not temperature.has_passed(start))
+  Forecast {
+    validity: Period { start, end: @validity.end },
+    opening,
+    changes: remaining,
+    temperatures,
+  }
 }
 
 // Returns the same forecast, with its times counted from a later origin.
@@ -180,5 +193,6 @@ pub fn Forecast.earlier_by(self, minutes: Int) -> Forecast {
     moving_keeps_the_weather(@opening, @changes, changes, minutes, time)
   }
 
-  Forecast { validity: @validity.earlier_by(minutes), opening: @opening, changes }
+  temperatures = @temperatures.map(one => Temperature { ..one, time: one.time - minutes })
+  Forecast { validity: @validity.earlier_by(minutes), opening: @opening, changes, temperatures }
 }

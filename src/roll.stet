@@ -19,7 +19,7 @@ spec fn suits_every_month(opening: Conditions, draft: Draft, start: Int) -> Bool
 }
 
 spec fn can_be_rolled(draft: Draft, start: Int) -> Bool {
-  Forecast { validity, opening, changes } = draft.forecast
+  Forecast { validity, opening, changes, temperatures: _ } = draft.forecast
   written = as_written(draft.groups)
   validity.start <= start < validity.end
     and suits_every_month(prevailing(opening, changes, start), draft, start)
@@ -115,6 +115,12 @@ fn rewrite(draft: Draft, rolled: Forecast, stamp: Stamp) -> Text {
       wording.remove(group.words)
     } else if group.change.start() < start and group.period is some(period) {
       clip(edit wording, period, stamp)
+    }
+  }
+
+  for word in draft.temperature_words {
+    if word.temperature.has_passed(start) {
+      wording.remove(Span { from: word.at, to: word.at + 1 })
     }
   }
 

@@ -94,7 +94,9 @@ test "an RMK remark may come before a word only if that begins a group" {
     "PROB30 1506/1508 RA",
     "TEMPO 1506/1508 RA BR",
     "INTER 1506/1508 RA",
-    "BECMG 1508/1510 20015KT",
+    "BECMG 1508/1510 20015KT WS020/27045KT",
+    "TX14/1515Z",
+    "TNM02/1507Z",
     "FM160000 30012KT CAVOK",
     "=",
   ]
@@ -112,7 +114,7 @@ test "an RMK remark may come before a word only if that begins a group" {
 }
 
 test "a wrapped line gets the same advice if it isn't weather, or is below the =" {
-  word = each("THUNDER", "PROBABLY", "FM", "FM1600", "TEMPORARY", "TSRA", "=")
+  word = each("THUNDER", "PROBABLY", "FM", "FM1600", "TEMPORARY", "TX14", "TSRA", "=")
   sign = each("", "=")
   text = "LHR 1506/1524 24010KT CAVOK{sign} RMK RISK\n{word} LATER"
   expect rolled(text, "1512") fails goes_on(2, word)
@@ -296,4 +298,56 @@ test "a roll is refused if the wind shear depends on the month's length" {
   message = "whether this wind shear or the one on line 2 prevails depends on the month;"
     + " end this change at 0100 if it has 30 days, or else at 3100"
   expect rolled(text, "0100") fails Problem { line_number: 3, message }
+}
+
+const madrid = """
+  TAF LEMD 150500Z 1506/1612 VRB03KT CAVOK TX14/1515Z TNM02/1507Z
+    BECMG 1510/1512 22010KT
+    PROB40 1603/1609 2000 BCFG=\n
+  """
+
+test "a temperature is dropped once its time is before the new start" {
+  expect rolled(madrid, "1507") == madrid.replace("1506/", "1507/")
+  expect rolled(madrid, "1512") == """
+    TAF LEMD 150500Z 1512/1612 22010KT CAVOK TX14/1515Z
+      PROB40 1603/1609 2000 BCFG=\n
+    """
+}
+
+test "a temperature stays where it was when the change before it goes" {
+  text = """
+    TAF KJFK 150530Z 1506/1612 18012KT P6SM OVC025 WS020/22055KT TX09/1520Z
+      FM151000 19015G24KT 4SM -RA OVC009 WS015/23060KT TNM01/1611Z
+      FM151700 29018G30KT P6SM SCT040=\n
+    """
+  expect rolled(text, "1518") == """
+    TAF KJFK 150530Z 1518/1612 29018G30KT P6SM SCT040 TX09/1520Z
+      TNM01/1611Z=\n
+    """
+}
+
+test "the final = and the remarks are kept when the last temperature goes" {
+  expect rolled("LHR 1506/1524 24010KT CAVOK RMK dry\n  TN05/1507Z= # cold\n", "1508")
+    == "LHR 1508/1524 24010KT CAVOK= RMK dry\n  # cold\n"
+}
+
+test "a temperature's day can settle the month's length" {
+  text = """
+    TAF ZBAA 301703Z 3018/0124 34004MPS CAVOK TNM08/3022Z TX03/3106Z TNM09/0100Z TX04/0106Z
+      BECMG 3023/0100 18002MPS
+      BECMG 3022/3024 27003MPS\n
+    """
+  expect rolled(text, "0100")
+    == "TAF ZBAA 301703Z 0100/0124 18002MPS CAVOK TNM09/0100Z TX04/0106Z\n"
+  expect rolled(text.replace(" TX03/3106Z", ""), "0100") fails Problem { line_number: 3, .. }
+}
+
+test "reading back notices a slip in the temperatures" {
+  draft = read_draft(madrid)
+  wanted = draft.forecast.rolled(start_time(draft, stamp("1507")))
+  text = rolled(madrid, "1507")
+  expect is_faithful(text, wanted, [])
+
+  wrong = each("TX14/1515Z", "TNM02/1507Z TX14/1515Z", "TX14/1515Z TN02/1507Z")
+  expect not is_faithful(text.replace("TX14/1515Z TNM02/1507Z", wrong), wanted, [])
 }

@@ -72,6 +72,11 @@ pub fn Period.covers(self, inner: Period, month_length: MonthLength) -> Bool {
   @has(inner.start) and inner.end <= in_month(@end, month_length)
 }
 
+// Unlike `has`, this counts the very end, however it's written.
+pub fn Period.reaches(self, time: Time, month_length: MonthLength) -> Bool {
+  @start <= time <= in_month(@end, month_length)
+}
+
 pub fn Period.earlier_by(self, minutes: Int) -> Period {
   Period { start: @start - minutes, end: @end - minutes }
 }
