@@ -213,6 +213,12 @@ fn Reader.outside_validity(self, at: Size) -> Problem {
   @problem(at, "{@words[at].text} isn't within the forecast's validity")
 }
 
+// A group that isn't whole may have been cut short by a temperature, which is then what to look at.
+fn Reader.unfinished(self, problem: Problem) -> Problem {
+  if not temperatures.has_keyword(@next_word()) { return problem }
+  @problem(@at, "\"{@next_word()}\" ends the group before it too soon: {problem.message}")
+}
+
 fn Reader.mistake(self, at: Int, mistake: Mistake) -> Problem {
   message = match mistake {
     :unknown(word) if word.starts_with("WS") =>
@@ -289,7 +295,10 @@ fn Reader.elements(edit self) -> Elements {
     @at += 1
   }
 
-  if elements == Elements {} { fail @problem(@at - 1, "no conditions follow this time") }
+  if elements == Elements {} {
+    fail @unfinished(@problem(@at - 1, "no conditions follow this time"))
+  }
+
   elements
 }
 
@@ -299,7 +308,7 @@ fn Reader.conditions(edit self) -> Conditions {
 
   from = @at
   elements = @elements()
-  elements.complete() catch mistake { fail @mistake(from, mistake) }
+  elements.complete() catch mistake { fail @unfinished(@mistake(from, mistake)) }
 }
 
 fn Reader.group(edit self, first_day: Day) -> Group {

@@ -92,6 +92,14 @@ test "a change can't end at 0100 if the draft names a day after its validity's l
     == outside
 }
 
+test "a temperature that comes before its group is whole is named, with its line" {
+  too_soon = `"TX14/3020Z" ends the group before it too soon`
+  expect complaint(heading + "BECMG 3020/3022\nTX14/3020Z\n30015KT")
+    == "3: {too_soon}: no conditions follow this time"
+  expect complaint("EGLL 3018/0124 24010KT\nTX14/3020Z\n9999")
+    == "2: {too_soon}: the opening line and each FM have to give the visibility"
+}
+
 expect complaint(heading + "TN05/3018Z TX14/0200Z") == "no complaint"
 
 test "a temperature can't be at 0100 if the draft names a day after its validity's last" {

@@ -63,6 +63,29 @@ test "a draft whose remark may have wrapped is left as it was" with scenarios {
   })
 }
 
+test "a draft with a temperature out of place or time is left as it was" with scenarios {
+  (text, message) = each(
+    (
+      "BKN015\n  BECMG 1520/1522 VRB02KT\n  TX09/1514Z TN03/1613Z=\n",
+      "3: TN03/1613Z isn't within the forecast's validity",
+    ),
+    (
+      "TX09/1514Z\n  BKN015\n  BECMG 1520/1522 VRB02KT=\n",
+      `2: expected a temperature, a change or the final = after TX09/1514Z, but found "BKN015"`,
+    ),
+  )
+  paris = "TAF LFPG 150500Z 1506/1612 21008KT 9999 {text}"
+  stderr = "rollforward: draft:{message}\n"
+
+  with_draft(() => {
+    write_file("draft", paris)
+    for start in ["1506", "1512", "1611"] {
+      expect run_command("draft {start}") == CommandResult { exit_code: 1, stderr }
+      expect read_file("draft") == paris
+    }
+  })
+}
+
 test "a file that's missing or isn't text" with scenarios {
   flag = each("", "--dry-run ")
   with_draft(() => {
