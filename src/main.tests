@@ -35,6 +35,27 @@ test "a dry run prints the rolled draft, and leaves the file alone" with scenari
   })
 }
 
+test "temperatures outlast their spell, and the summary counts the one that's dropped"
+    with scenarios {
+  mexico = """
+    TAF MMMX 150450Z 1506/1612 00000KT 5SM HZ SKC RMK SMOG
+      TEMPO 1508/1511 3SM BR TN06/1512Z TX22/1521Z TN05/1612Z TX12/1506Z=\n
+    """
+  rolled = """
+    TAF MMMX 150450Z 1512/1612 00000KT 5SM HZ SKC RMK SMOG
+      TN06/1512Z TX22/1521Z TN05/1612Z=\n
+    """
+  summary = "MMMX 1512/1612: 0 changes folded in, 1 spell dropped, 0 periods clipped,"
+    + " 1 temperature dropped\n"
+
+  with_draft(() => {
+    write_file("draft", mexico)
+    expect run_command("draft 1512") == CommandResult { stdout: summary }
+    expect read_file("draft") == rolled
+    expect run_command("--dry-run draft 1512") == CommandResult { stdout: rolled }
+  })
+}
+
 test "a draft that can't be rolled is left as it was" with scenarios {
   with_draft(() => {
     stderr = "rollforward: draft:1: the new start, 3017, isn't within the validity 3018/0124\n"

@@ -132,11 +132,16 @@ fn summary(draft: Draft, start: Time, stamp: Stamp) -> Text {
   folded = changes.count(change => change.has_passed(start) and change is not :spell(_, _, _))
   dropped = changes.count(change => change.has_passed(start) and change is :spell(_, _, _))
   clipped = changes.count(change => change.start() < start < change.end())
-  counts = [
+  var counts: List<Text> = [
     "{folded.with_noun("change", "changes")} folded in",
     "{dropped.with_noun("spell", "spells")} dropped",
     "{clipped.with_noun("period", "periods")} clipped",
   ]
+
+  passed = draft.forecast.temperatures.count(temperature => temperature.has_passed(start))
+  if passed > 0 {
+    counts.push("{passed.with_noun("temperature", "temperatures")} dropped")
+  }
 
   "{draft.station} {period_text(stamp, draft.validity.end)}: {counts.join(", ")}"
 }

@@ -314,6 +314,11 @@ test "a temperature is dropped once its time is before the new start" {
     """
 }
 
+test "the summary counts temperatures only if some are dropped" {
+  expect roll_text(madrid, stamp("1507")).summary.ends_with(", 0 periods clipped")
+  expect roll_text(madrid, stamp("1516")).summary.ends_with(" clipped, 2 temperatures dropped")
+}
+
 test "a temperature stays where it was when the change before it goes" {
   text = """
     TAF KJFK 150530Z 1506/1612 18012KT P6SM OVC025 WS020/22055KT TX09/1520Z
