@@ -1,12 +1,31 @@
 // Does to an ambiguous draft what its refusal says, as a forecaster would, and rolls it again.
 import ./draft { Problem }
 import ./roll { roll_text }
-import ./samples { Drawn, Sample, Step }
+import ./samples { Drawn, Reading, Sample, Step }
 
-// The heading and the opening conditions are on the first line, and each change on one of its own.
+fn on_one_line(readings: [Reading]) -> List<Reading> {
+  readings.map(reading => Reading { ..reading, gap: :space })
+}
+
+// The heading and the opening conditions are on the first line, and each change on one of its own,
+// with the temperatures that follow it.
 fn lines_of(sample: Sample) -> List<Text> {
-  changes = sample.changes.map(change => Drawn { ..change, gaps: [:new_line] })
-  plain = Sample { ..sample, heading: :bare, opening_gaps: [], changes, ending: :bare }
+  changes = sample.changes.map(change => Drawn {
+    ..change,
+    gaps: [:new_line],
+    readings: on_one_line(change.readings),
+  })
+
+  opening_readings = on_one_line(sample.opening_readings)
+  plain = Sample {
+    ..sample,
+    heading: :bare,
+    opening_gaps: [],
+    opening_readings,
+    changes,
+    ending: :bare,
+  }
+
   plain.written().text.lines().map(line => "{line}")
 }
 

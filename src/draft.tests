@@ -154,5 +154,9 @@ test "a draft is read as exactly what it was written from" (sample: Sample) {
   expect draft.forecast.opening == conditions_of(sample.opening)
   expect draft.groups.map(group => group.change)
     == sample.changes.map(drawn => change_of(drawn, calendar))
+  expect draft.forecast.temperatures == sample.readings().map(reading => {
+    Temperature { word: reading.word(calendar), time: time_of(calendar, reading.step) }
+  })
+
   expect draft.layout.remarks().map(remark => "{remark}") == written.remarks
 }

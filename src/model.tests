@@ -26,8 +26,9 @@ fn months_of(text: Str, first_day: Int) -> List<Month> {
 }
 
 fn names_day(text: Str, day: Int) -> Bool {
-  code_in(text).words().any(word => {
+  code_in(text).replace("=", "").words().any(word => {
     word.starts_with("FM{day}")
+      or (is_temperature(word) and word.contains("/{day}"))
       or (is_period(word) and (word.starts_with("{day}") or word.contains("/{day}")))
   })
 }
@@ -50,6 +51,17 @@ fn code_in(text: Str) -> Text {
 }
 
 fn is_period(word: Str) -> Bool { word.size == 9 and word[4] == '/' }
+
+fn is_temperature(word: Str) -> Bool { word.has('/') and word.ends_with("Z") }
+
+// Returns the temperatures for `start` or later, in their order.
+fn temperatures_from(month: Month, text: Str, start: Int) -> List<Text> {
+  code = code_in(text).replace("=", "")
+  code.words().filter_map(word => {
+    is_wanted = is_temperature(word) and month.minutes(word.last_bytes(5).first_bytes(4)) >= start
+    if is_wanted { "{word}" } else { none }
+  })
+}
 
 // The whole miles of 1 1/2SM are a number, and so are taken for visibility too.
 fn element_name(word: Str) -> Str {
@@ -81,7 +93,7 @@ fn read_groups(month: Month, text: Str) -> List<Said> {
       keywords.clear()
     } else if word is "BECMG" | "TEMPO" | "INTER" | "PROB30" | "PROB40" {
       keywords.push(word)
-    } else if not groups.is_empty() {
+    } else if not groups.is_empty() and not is_temperature(word) {
       groups[groups.size - 1].elements.get_or_insert(element_name(word), "").add(" {word}")
     }
   }
@@ -190,6 +202,16 @@ fn check_roll(calendar: Calendar, text: Str, step: Step) {
       read_groups(month, rolled.text),
       month.minutes(start),
     )
+
+    kept = temperatures_from(month, text, month.minutes(start))
+    expect temperatures_from(month, rolled.text, 0) == kept
+
+    dropped = temperatures_from(month, text, 0).size - kept.size
+    expect rolled.summary.ends_with(match dropped {
+      0 => " clipped"
+      1 => " clipped, 1 temperature dropped"
+      else => " clipped, {dropped} temperatures dropped"
+    })
   }
 
   // All that's above the validity is kept, and so is the = if there is one.
@@ -235,6 +257,21 @@ test "so does every draft of three changes around a month's last midnight" {
   }
 }
 
+test "and every draft of two changes there, with a temperature after each" {
+  calendar = Calendar { month_length: 30, days_left: 0, is_long: false }
+  (step, upper_time, lower_time) = (each(5..=7), each("3023", "0100", "0106"), each("0100", "3106"))
+  changes = ["FM010000", "BECMG 3023/3024", "BECMG 3023/0100", "TEMPO 3023/0101"]
+  for upper in changes {
+    for lower in changes {
+      text = "EGLL 3018/0106 24010KT 9999"
+        + "\n{upper} 01001KT 1000 WS010/01031KT TX01/{upper_time}Z"
+        + "\n{lower} 01001KT 1000 TNM02/{lower_time}Z="
+      check_roll(calendar, text, step)
+      check_roll(calendar, text.replace("TNM02", "WS020/02032KT TNM02"), step)
+    }
+  }
+}
+
 test "rolling in two steps says the same as rolling in one" (sample: Sample, steps: (Step, Step)) {
   calendar = sample.calendar
   text = sample.written().text
@@ -245,7 +282,9 @@ test "rolling in two steps says the same as rolling in one" (sample: Sample, ste
   // The tests above cover the drafts that are refused.
   halfway = roll_text(text, early) catch Problem(_) { return }
   direct = roll_text(text, late) catch Problem(_) { return }
-  expect read_groups(month, roll_text(halfway.text, late).text) == read_groups(month, direct.text)
+  twice = roll_text(halfway.text, late)
+  expect read_groups(month, twice.text) == read_groups(month, direct.text)
+  expect temperatures_from(month, twice.text, 0) == temperatures_from(month, direct.text, 0)
   expect roll_text(direct.text, late).text == direct.text
 }
 

@@ -6,6 +6,7 @@ import ./times { Stamp }
 pub const steps_valid = 12
 
 pub type Step = Int where 0 <= it < steps_valid
+type StepOrEnd = Int where 0 <= it <= steps_valid
 type MonthLength = Int where 28 <= it <= 31
 type DaysLeft = Int where 0 <= it <= 2
 
@@ -125,6 +126,20 @@ pub table Ending | text: Str           | remark: Str {
   below          | " RMK last\n="      | "RMK last"
 }
 
+pub table Extreme | text: Str {
+  warm            | "TX14"
+  cool            | "TN05"
+  frozen          | "TXM01"
+  bitter          | "TNM12"
+}
+
+// A temperature, with the gap that comes before it.
+pub data Reading { extreme: Extreme, step: StepOrEnd, gap: Gap }
+
+pub fn Reading.word(self, calendar: Calendar) -> Text {
+  "{@extreme.text}/{calendar.start_text(@step)}Z"
+}
+
 // `gaps` come before a group's words in turn, so it can wrap anywhere. Once they run out, it's
 // spaces.
 pub data Drawn {
@@ -135,6 +150,7 @@ pub data Drawn {
   whole: Whole,
   part: Part,
   gaps: List<Gap>,
+  readings: List<Reading>,
 }
 
 pub fn Drawn.first_step(self) -> Int { min(@steps.0, @steps.1) }
@@ -155,8 +171,13 @@ pub data Sample {
   heading: Heading,
   opening: Whole,
   opening_gaps: List<Gap>,
+  opening_readings: List<Reading>,
   changes: List<Drawn>,
   ending: Ending,
+}
+
+pub fn Sample.readings(self) -> List<Reading> {
+  @opening_readings + @changes.flat_map(change => change.readings)
 }
 
 // A word with which a group goes on below an RMK remark.
@@ -193,14 +214,22 @@ fn Written.add_group(edit self, words: Str, gaps: [Gap], has_begun: Bool, moves_
   for gap in moved { @add(gap.text, gap.remark) }
 }
 
+fn Written.add_readings(edit self, readings: [Reading], calendar: Calendar) {
+  for reading in readings {
+    @add(reading.gap.text + reading.word(calendar), reading.gap.remark)
+  }
+}
+
 // An RMK remark that's drawn inside a group is moved below its end, unless `moves_rmk` is false.
 pub fn Sample.written(self, moves_rmk: Bool = true) -> Written {
   var written = Written {}
   written.add(@heading.text, @heading.remark)
   validity = "{@calendar.start_text(0)}/{@calendar.end_text(steps_valid)}"
   written.add_group("{validity} {@opening.text}", @opening_gaps, has_begun: true, moves_rmk)
+  written.add_readings(@opening_readings, @calendar)
   for change in @changes {
     written.add_group(change.words(@calendar), change.gaps, has_begun: false, moves_rmk)
+    written.add_readings(change.readings, @calendar)
   }
 
   written.add(@ending.text, @ending.remark)
