@@ -3,10 +3,11 @@ import ./codes
 import ./conditions { Conditions, Elements, Mistake }
 import ./forecast { Change, Forecast }
 import ./layout { Layout, Span, Word, end_sign }
-import ./meaning { all_prevail, ends_at, lies_within, prevailing }
+import ./meaning { all_prevail, ends_at, falls_within, lies_within, prevailing }
 import ./reading {
-  follow_on, has_all_days, has_month_of, has_no_rmk_in_a_group, is_kind_from, is_read_from,
-  is_read_rightly, names_day, names_no_day_after, spell_out, spell_out_whole,
+  day_of, finds_all, follow_on, has_all_days, has_its_temperatures, has_month_of,
+  has_no_rmk_in_a_group, is_kind_from, is_read_from, is_read_rightly, is_temperature_from,
+  names_day, names_no_day_after, spell_out, spell_out_whole,
 }
 import ./temperatures { Temperature }
 import ./times { Day, MonthLength, Period, Stamp, is_in_gap }
@@ -50,16 +51,25 @@ pub fn read_draft(text: Str) -> Draft {
     result.layout == Layout.new(text) and is_read_rightly(result)
   }
 
+  claim if succeeds { has_its_temperatures(result) }
+
   // So a line on to which an RMK remark has wrapped never adds to the weather of the group above.
   claim if succeeds { has_no_rmk_in_a_group(result) }
 
-  // The shortest month is the shortest that has every day that's named, and in it, each change is
-  // within the validity.
+  // The shortest month is the shortest that has every day that's named, and in it, each change and
+  // each temperature is within the validity.
   claim if succeeds {
     days = result.shortest_month
-    has_month_of(result.layout.words, result.validity, result.groups, days)
-      and has_all_days(result.layout.words, result.validity, result.groups, days)
+    has_month_of(
+      result.layout.words, result.validity, result.groups, result.temperature_words, days,
+    )
+      and has_all_days(
+        result.layout.words, result.validity, result.groups, result.temperature_words, days,
+      )
       and fit_month(result.groups, days)
+      and (every one in result.forecast.temperatures {
+        falls_within(one, result.forecast.validity, days)
+      })
       and every group in result.groups { lies_within(group.change, result.forecast.validity, days) }
   }
 
@@ -99,10 +109,16 @@ pub fn read_draft(text: Str) -> Draft {
   while not reader.is_at_end() {
     invariant fit_month(groups, reader.shortest_month)
       and not is_in_gap(validity.end, reader.shortest_month)
-    invariant has_month_of(layout.words, validity_word, groups, reader.shortest_month)
-    invariant has_all_days(layout.words, validity_word, groups, reader.shortest_month)
+    invariant has_month_of(
+      layout.words, validity_word, groups, temperature_words, reader.shortest_month,
+    )
+    invariant has_all_days(
+      layout.words, validity_word, groups, temperature_words, reader.shortest_month,
+    )
     invariant every group in groups { is_read_from(layout.words, first_day, group) }
-    invariant follow_on(groups, opening_words.to, reader.at)
+    invariant follow_on(layout.words, groups, opening_words.to, reader.at)
+    invariant every word in temperature_words { is_temperature_from(layout.words, first_day, word) }
+    invariant finds_all(layout.words, reader.at, temperature_words)
 
     // Only a group's first word may follow an RMK remark, so none was inside a group.
     invariant every group in groups { go_on(layout.words, group.words.from + 1, group.words.to) }
@@ -350,6 +366,13 @@ fn Reader.refuse_if_outside(self, group: Group, validity: Period) {
 
 // A temperature is a group of its own, so the group before it can't go on.
 fn Reader.temperature(edit self, first_day: Day) -> TemperatureWord {
+  claim if succeeds {
+    is_temperature_from(@words, first_day, result)
+      and result.at == old @at
+      and @at == result.at + 1
+      and @shortest_month == max(old @shortest_month, day_of(result))
+  }
+
   word = copy @next_word()
   stamp = temperatures.stamp_of(word) else fail @expected("a temperature such as TX14/1515Z")
   @shortest_month = max(@shortest_month, stamp.day)

@@ -4,8 +4,8 @@ part proofs/forecast
 import ./codes { Element }
 import ./conditions { Conditions, Elements }
 import ./meaning {
-  all_prevail, ends_at, has_set, is_in_order, is_moved, is_overridden_by, lasting_words,
-  may_precede, possible, prevailing, prevails, says_the_same, starts_at, words,
+  all_prevail, are_moved, ends_at, has_set, is_in_order, is_moved, is_overridden_by, lasting_words,
+  may_precede, possible, prevailing, prevails, says_the_same, starts_at, temperatures_from, words,
 }
 import ./temperatures { Temperature }
 import ./times { MonthLength, Period, Time }
@@ -91,6 +91,7 @@ pub fn Forecast.new(
 ) -> Forecast {
   claim result.validity == validity and result.opening == old opening
   claim is_permutation(result.changes, changes)
+  claim result.temperatures == old temperatures
 
   // What prevails once they're sorted is what prevails as they're written, ties included, in a
   // month of 31 days. src/ambiguity.stet deals with shorter ones.
@@ -139,6 +140,13 @@ pub fn Forecast.rolled(self, start: Time) -> Forecast {
     }
   }
 
+  // The temperatures from the new start on are kept, unaltered and in their order.
+  claim result.temperatures == temperatures_from(self, start)
+
+  // So dispatch never loses one that's still to come, nor sees one that's stale or made up.
+  claim every one in @temperatures { one.time < start or result.temperatures.has(one) }
+  claim every one in result.temperatures { one.time >= start and @temperatures.has(one) }
+
   var opening = @opening, remaining = List<Change>()
   for at, change in @changes {
     // The changes that have passed come first, so folding them in doesn't reorder anything.
@@ -175,6 +183,7 @@ pub fn Forecast.earlier_by(self, minutes: Int) -> Forecast {
   claim result.opening == @opening
   claim result.validity.start == @validity.start - minutes
     and result.validity.end == @validity.end - minutes
+  claim are_moved(@temperatures, result.temperatures, minutes)
   claim every time: Int { says_the_same(self, time, result, time - minutes) }
   claim every at, change in result.changes {
     at < @changes.size and is_moved(@changes[at], change, minutes)

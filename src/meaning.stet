@@ -3,6 +3,7 @@
 import ./codes { Element }
 import ./conditions { Conditions, Elements }
 import ./forecast { Change, Forecast }
+import ./temperatures { Temperature }
 import ./times { Period, on_calendar }
 
 pub spec fn starts_at(change: Change) -> Int {
@@ -191,4 +192,21 @@ pub spec fn could_matter(written: [Change], at: Int, start: Int) -> Bool {
 pub spec fn lies_within(change: Change, validity: Period, days: Int) -> Bool {
   validity.start <= starts_at(change) < validity.end
     and on_calendar(ends_at(change), days) <= on_calendar(validity.end, days)
+}
+
+pub spec fn falls_within(temperature: Temperature, validity: Period, days: Int) -> Bool {
+  validity.start <= temperature.time
+    and on_calendar(temperature.time, days) <= on_calendar(validity.end, days)
+}
+
+// Whether `moved` has the same temperatures in the same order, counted from an origin that's this
+// many minutes later.
+pub spec fn are_moved(temperatures: [Temperature], moved: [Temperature], minutes: Int) -> Bool {
+  moved.size == temperatures.size and every at, one in temperatures {
+    moved[at].word == one.word and moved[at].time == one.time - minutes
+  }
+}
+
+pub spec fn temperatures_from(forecast: Forecast, time: Int) -> [Temperature] {
+  forecast.temperatures.filter(temperature => temperature.time >= time)
 }

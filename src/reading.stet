@@ -1,9 +1,11 @@
 // What a draft's words say. The claims on the reader are stated in these terms. They rely on
-// `codes.element_of` and on the parsers in src/times.stet, which are only tested.
+// `codes.element_of`, `temperatures.stamp_of` and the parsers in src/times.stet, which are only
+// tested.
 import ./codes { Element }
 import ./conditions { Conditions, Elements }
-import ./draft { Draft, Group, PeriodWord }
+import ./draft { Draft, Group, PeriodWord, TemperatureWord }
 import ./layout { Word }
+import ./temperatures { stamp_of }
 import ./times { Day, Period }
 
 pub spec fn is_understood(word: Str) -> Bool {
@@ -115,12 +117,43 @@ pub spec fn is_read_from(words: [Word], first_day: Day, group: Group) -> Bool {
   }
 }
 
-// Whether each group begins where the last one ended, so that no word between is skipped.
-pub spec fn follow_on(groups: [Group], from: Int, to: Int) -> Bool {
-  last = groups.last() else return from == to
-  groups[0].words.from == from
-    and last.words.to == to
-    and every at in 1..groups.size { groups[at].words.from == groups[at - 1].words.to }
+spec fn are_temperatures(words: [Word], from: Int, to: Int) -> Bool {
+  0 <= from <= to <= words.size and every at in from..to { stamp_of(words[at].text) is not none }
+}
+
+// Whether there are only temperatures between one change and the next, so that no word is skipped.
+pub spec fn follow_on(words: [Word], groups: [Group], from: Int, to: Int) -> Bool {
+  last = groups.last() else return are_temperatures(words, from, to)
+  are_temperatures(words, from, groups[0].words.from)
+    and are_temperatures(words, last.words.to, to)
+    and every at in 1..groups.size {
+      are_temperatures(words, groups[at - 1].words.to, groups[at].words.from)
+    }
+}
+
+pub spec fn is_temperature_from(words: [Word], first_day: Day, word: TemperatureWord) -> Bool {
+  word.at < words.size
+    and word.temperature.word == words[word.at].text
+    and stamp_of(word.temperature.word) is some(stamp)
+    and word.temperature.time == stamp.time(first_day)
+}
+
+// Whether `found` has each temperature that's written before this position, once and in its order.
+pub spec fn finds_all(words: [Word], to: Int, found: [TemperatureWord]) -> Bool {
+  to <= words.size
+    and (every word in found { word.at < to })
+    and (every next in 1..found.size { found[next - 1].at < found[next].at })
+    and every at in 0..to {
+      stamp_of(words[at].text) is none or any word in found { word.at == at }
+    }
+}
+
+// Whether the forecast has just the draft's temperatures, wherever they're written.
+pub spec fn has_its_temperatures(draft: Draft) -> Bool {
+  (words, found) = (draft.layout.words, draft.temperature_words)
+  finds_all(words, words.size, found)
+    and (every word in found { is_temperature_from(words, draft.validity.start.day, word) })
+    and draft.forecast.temperatures == found.map(word => word.temperature)
 }
 
 // Whether every word from the validity on is accounted for, apart from a final =.
@@ -132,9 +165,9 @@ pub spec fn is_read_rightly(draft: Draft) -> Bool {
     and opening.from == draft.validity.at + 1
     and spell_out_whole(words, opening.from, opening.to, draft.forecast.opening)
     and (every group in draft.groups { is_read_from(words, first_day, group) })
-    and (follow_on(draft.groups, opening.to, words.size)
+    and (follow_on(words, draft.groups, opening.to, words.size)
       or (words[words.size - 1].text == "="
-        and follow_on(draft.groups, opening.to, words.size - 1)))
+        and follow_on(words, draft.groups, opening.to, words.size - 1)))
 }
 
 // Whether no RMK remark is between two words of one group. The heading and the opening conditions
@@ -155,9 +188,20 @@ pub spec fn names_day(words: [Word], group: Group, day: Int) -> Bool {
     and stamp.day == day
 }
 
+pub spec fn day_of(word: TemperatureWord) -> Int { stamp_of(word.temperature.word)?.day else 0 }
+
 // Whether the draft shows that its month has this many days or more.
-pub spec fn has_month_of(words: [Word], validity: PeriodWord, groups: [Group], days: Int) -> Bool {
-  days == 28 or has_day(validity, days) or any group in groups { names_day(words, group, days) }
+pub spec fn has_month_of(
+  words: [Word],
+  validity: PeriodWord,
+  groups: [Group],
+  found: [TemperatureWord],
+  days: Int,
+) -> Bool {
+  days == 28
+    or has_day(validity, days)
+    or (any group in groups { names_day(words, group, days) })
+    or any word in found { day_of(word) == days }
 }
 
 pub spec fn names_no_day_after(words: [Word], group: Group, days: Int) -> Bool {
@@ -165,8 +209,15 @@ pub spec fn names_no_day_after(words: [Word], group: Group, days: Int) -> Bool {
 }
 
 // Whether a month of this many days has every day that the draft names.
-pub spec fn has_all_days(words: [Word], validity: PeriodWord, groups: [Group], days: Int) -> Bool {
+pub spec fn has_all_days(
+  words: [Word],
+  validity: PeriodWord,
+  groups: [Group],
+  found: [TemperatureWord],
+  days: Int,
+) -> Bool {
   validity.start.day <= days
     and validity.end.day <= days
+    and (every word in found { day_of(word) <= days })
     and every group in groups { names_no_day_after(words, group, days) }
 }

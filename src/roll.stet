@@ -5,7 +5,8 @@ import ./draft { Draft, PeriodWord, Problem, as_written, read_draft }
 import ./forecast { Forecast }
 import ./layout { Span, Wording }
 import ./meaning {
-  all_prevail, could_matter, crosses_folded_fm, ends_at, prevailing, says_the_same, starts_at,
+  all_prevail, are_moved, could_matter, crosses_folded_fm, ends_at, prevailing, says_the_same,
+  starts_at, temperatures_from,
 }
 import ./reading { has_no_rmk_in_a_group }
 import ./times { Stamp, Time, minutes_per_month }
@@ -35,6 +36,7 @@ spec fn is_rolled(before: Draft, after: Draft, start: Int) -> Bool {
   after.forecast.validity.start == new_start
     and after.forecast.validity.end == before.forecast.validity.end - shift
     and suits_every_month(after.forecast.opening, before, start)
+    and are_moved(temperatures_from(before.forecast, start), after.forecast.temperatures, shift)
     and (every change in after.forecast.changes {
       starts_at(change) >= new_start and ends_at(change) > new_start
     })

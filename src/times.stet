@@ -154,3 +154,23 @@ pub proof fn covering_is_the_calendars(
       and real_minutes(inner.1, first_day, month_length)
         <= real_minutes(outer.1, first_day, month_length))
 }
+
+// A period reaches a temperature's time just when it does on the real calendar.
+pub proof fn reaching_is_the_calendars(
+  first_day: Day,
+  month_length: MonthLength,
+  period: (Stamp, Stamp),
+  at: Stamp,
+) {
+  require period.0.hour < 24 and at.hour < 24
+  require every stamp in [period.0, period.1, at] { stamp.day <= month_length }
+  require period.0.time(first_day) < period.1.time(first_day)
+
+  claim Period { start: period.0.time(first_day), end: period.1.time(first_day) }.reaches(
+    at.time(first_day),
+    month_length,
+  )
+    == (real_minutes(period.0, first_day, month_length)
+      <= real_minutes(at, first_day, month_length)
+      <= real_minutes(period.1, first_day, month_length))
+}
