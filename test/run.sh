@@ -67,3 +67,16 @@ code=0
 test "$code" = 1
 grep -qF 'large:300002: "TSRA" goes on below an RMK remark' error
 cmp expected large
+
+# As many temperatures, each after a change that's folded in. Half of them have passed.
+awk 'BEGIN {
+  print "EGLL 3018/0124 24010KT CAVOK"
+  for (i = 0; i < 150000; i++) print "BECMG 3020/3022 WS020/27045KT TX14/3022Z TNM02/0107Z"
+}' > large
+awk 'BEGIN {
+  print "EGLL 0100/0124 24010KT CAVOK WS020/27045KT"
+  for (i = 0; i < 150000; i++) print "TNM02/0107Z"
+}' > expected
+"$PROGRAM" large 0100 > summary
+cmp expected large
+grep -qF ", 150,000 temperatures dropped" summary
