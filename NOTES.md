@@ -29,7 +29,8 @@ None.
   includes a word that only looks like a keyword, such as `PROBABLY` or `FM1600`, a malformed
   temperature, and a word that's below a remark after the `=`. A real keyword or temperature begins a
   group, and a mistake in that is reported as usual.
-- There's no longest validity, since an outlook may run for weeks. So 1518/1424 ends next month.
+- There's no longest validity, since an outlook may run for weeks. So 1518/1424 ends next month. Its
+  first day always means this month's, so it admits neither a change that ends at 1500 nor `TN05/1500Z`.
 - The new start has to be within the validity, and before its end. It may be the current start.
 - A period includes its start but not its end, so one that ends at the new start has passed.
 - Changes take effect by their times, in whatever order they're written: an FM at its minute, and a

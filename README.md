@@ -47,19 +47,28 @@ share a line or wrap. A final `=` is optional.
 
 The elements are wind (`24010G25KT`), visibility (`4000`, `1 1/2SM`), weather (`-SHRA BR`, `NSW`),
 cloud (`SCT008 BKN015CB`, `NSC`, `SKC`) and wind shear (`WS020/27045KT`). `CAVOK` stands for
-visibility, weather and cloud. Any other word is refused, unless it's in a remark. A remark begins with
-`RMK` or `#`, and runs to the end of its line.
+visibility, weather and cloud. Wind shear is optional, and lasts until a BECMG replaces it or an FM
+leaves it out.
+
+Any number of temperatures (`TX14/1515Z`, `TNM02/1507Z`) may follow the opening conditions or any
+change. Each belongs to the whole forecast, and has to be within its validity. A roll drops those whose
+time is before the new start, and counts them in the summary. The others stay where they were. A
+temperature ends the group before it, so only another temperature, a change or the final `=` may come
+next, remarks aside.
+
+Any other word is refused, unless it's in a remark. A remark begins with `RMK` or `#`, and runs to the
+end of its line.
 
 **A group may not go on below an `RMK` remark,** since that line could be the rest of the remark. A
-group is one change, or the heading and the opening conditions together. So once the forecast has
-begun, the next word after an `RMK` remark, past any blank lines and other remarks, has to begin a new
-change or be the final `=`. `TEMPO` after `PROB30` doesn't begin one. Otherwise the draft is refused,
-whatever the new start. Begin that line with `RMK` if it's part of the remark, or else move the remark
-below the end of the group.
+group is one change, one temperature, or the heading and the opening conditions together. So once the
+forecast has begun, the next word after an `RMK` remark, past any blank lines and other remarks, has to
+begin a new change, or be a temperature or the final `=`. `TEMPO` after `PROB30` doesn't begin a change.
+Otherwise the draft is refused, whatever the new start. Begin that line with `RMK` if it's part of the
+remark, or else move the remark below the end of the group.
 
 A group may go on below a `#` remark. So a wrapped `#` remark is still read as forecast, and so is a
-wrapped line of an `RMK` remark that reads as a whole change. Begin each line of a remark with `RMK`
-or `#`.
+wrapped line of an `RMK` remark that reads as a whole change. A wrapped line that reads as a
+temperature is taken for one. Begin each line of a remark with `RMK` or `#`.
 
 A day before the forecast's first day is in the next month, however long this one is.
 
@@ -75,22 +84,26 @@ Two kinds of draft can be read two ways. Their roll is refused, and the message 
   taken for code, and each remark begins with one of those and runs just to the end of its line.
 - From the validity on, no word is skipped. Each change has the kind that its keyword says, the times
   that are written after it, and just the words of its own group.
+- The forecast has every temperature that's written, once and in its order, and no other. None is
+  outside the validity.
 - A draft with an `RMK` remark between two words of one group is never accepted.
 
-This stops at the single word. Which element a word describes, and which time its digits give, are
-only tested. So are the heading, and that a well-formed draft is read and not refused, including one
-with `RMK` remarks between its groups or `#` remarks inside them.
+This stops at the single word. Which element a word describes, whether it's a temperature, and which
+time its digits give, are only tested. So are the heading, that a second wind shear in a group is
+refused, and that a well-formed draft is read and not refused, including one with `RMK` remarks between
+its groups or `#` remarks inside them.
 
 **Proved of the roll,** for any forecast that has been read (src/forecast.stet, in the terms of
 src/meaning.stet), and any new start within its validity:
 - Every remaining minute has the same prevailing conditions as before, and the same spells and
-  gradual changes under way.
+  gradual changes under way. That includes their wind shear.
 - Those prevailing conditions are the ones that the changes give as they're written. The last to end
   wins, then an FM over a BECMG, and then the lower one.
 - Each element of the new opening line comes from the old one, an FM or a completed BECMG, and so
   never from a spell.
 - A gradual change that isn't complete stays one, with the same end.
 - Nothing that has passed is left, and no period begins before the new start.
+- Every temperature from the new start on is kept, unaltered and in its order, and no earlier one.
 
 **Proved of a month's end** (src/times.stet and src/ambiguity.stet):
 - Times are in the real calendar's order for a month of any length, with one exception: the claims
@@ -106,12 +119,12 @@ Where two such ends are still to come, it's only tested that they stay in their 
 - A dry run changes no file, and any other run only replaces a file whole.
 
 **Checked on every run,** before the file is saved: the new text reads back as the rolled forecast,
-with the same remarks in the same order, and no `RMK` remark inside a group. It's proved that no text
-comes out of a roll without meeting that. Writing the text isn't proved, so a slip there would stop
-the run and leave the draft as it was.
+temperatures included, with the same remarks in the same order, and no `RMK` remark inside a group. It's
+proved that no text comes out of a roll without meeting that. Writing the text isn't proved, so a slip
+there would stop the run and leave the draft as it was.
 
-**Only tested,** besides: keeping the layout, the summary, the messages and their line numbers, and
-that it's the rolled text that is saved.
+**Only tested,** besides: keeping the layout and each temperature's place in it, the summary, the
+messages and their line numbers, and that it's the rolled text that is saved.
 - Drafts are generated in every form above, and have to be read as what they were made from.
 - Their rolls, and those of every draft of three changes from a small set around a month's last
   midnight, are compared with a model that has its own reader and calendar. It also says which must
