@@ -2,7 +2,9 @@
 
 ## Open questions
 
-None.
+- Is it right to refuse hours that run past a day that may be the month's last? `+6` on 3018/0124 comes
+  to 0100 in a month of 30 days, and to 3100 in one of 31. A draft names no month, and the issue time
+  and the clock play no part. So for now it's refused, and the forecaster types the day and hour.
 
 ## Rules that must always hold
 
@@ -18,6 +20,9 @@ None.
 8. A roll keeps every temperature from the new start on, unaltered and in its order, whatever it was
    written after, and leaves no earlier one.
 9. Every remaining hour has the same prevailing and possible wind shear as before.
+10. A roll by hours leaves the same draft, and prints the same summary, as typing the day and hour that
+    it comes to.
+11. A start that's given as a day and an hour works exactly as it did before hours could be given.
 
 ## Other rules
 
@@ -32,6 +37,12 @@ None.
 - There's no longest validity, since an outlook may run for weeks. So 1518/1424 ends next month. Its
   first day always means this month's, so it admits neither a change that ends at 1500 nor `TN05/1500Z`.
 - The new start has to be within the validity, and before its end. It may be the current start.
+- Hours count from the start of the validity as it stands in the file, and midnight is written as hour
+  00. A number that reaches the end is refused, and never wraps round to the same day of a later month.
+- Hours only cross a month's end if the draft names the 31st. Otherwise they have to stay within the
+  28th, or the latest day that it names if that's later. The issue time and remarks don't count.
+- A refusal of the hours gives the validity's line. It blames the validity's end if they reach that in
+  a month of any length, and otherwise the month's length.
 - A period includes its start but not its end, so one that ends at the new start has passed.
 - Changes take effect by their times, in whatever order they're written: an FM at its minute, and a
   BECMG at its end. An FM overrides a BECMG that ends with it. In any other tie, the lower one wins.
