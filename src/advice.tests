@@ -62,7 +62,7 @@ test "doing as each refusal says gets the draft rolled" (sample: Sample, step: S
   // At worst, each change is refused once for each of the others.
   var tries_left = lines.size * lines.size
   loop {
-    _ = roll_text(lines.join("\n"), sample.calendar.stamp(step)) catch Problem(problem) {
+    _ = roll_text(lines.join("\n"), :at(sample.calendar.stamp(step))) catch Problem(problem) {
       expect tries_left > 0
       tries_left -= 1
       follow_advice(edit lines, problem, takes_first_way)

@@ -25,7 +25,7 @@ Options is cli.Cli { file as "FILE", start as "START", dry_run as "-n --dry-run"
 data LostSummary { error: io.Error }
 
 fn roll_contents(path: Path, contents: [u8], start: Stamp) -> Rolled {
-  roll_text(contents.utf8() else fail io.error(path, :not_utf8), start)
+  roll_text(contents.utf8() else fail io.error(path, :not_utf8), :at(start))
 }
 
 // Returns a summary of what changed.

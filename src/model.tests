@@ -187,7 +187,7 @@ fn check_roll(calendar: Calendar, text: Str, step: Step) {
   months = months_of("{text}\nFM{start}", calendar.first_day())
   is_crossed = could_cutting_matter(read_groups(months[0], text), months[0].minutes(start))
   needs_month = does_month_matter(text, months, start)
-  rolled = roll_text(text, calendar.stamp(step)) catch Problem(problem) {
+  rolled = roll_text(text, :at(calendar.stamp(step))) catch Problem(problem) {
     expect is_crossed or needs_month
     expect problem.message.contains(
       if is_crossed { "runs across the FM" } else { "depends on the month" }
@@ -280,12 +280,12 @@ test "rolling in two steps says the same as rolling in one" (sample: Sample, ste
   month = Month { first_day: calendar.first_day(), length: calendar.month_length }
 
   // The tests above cover the drafts that are refused.
-  halfway = roll_text(text, early) catch Problem(_) { return }
-  direct = roll_text(text, late) catch Problem(_) { return }
-  twice = roll_text(halfway.text, late)
+  halfway = roll_text(text, :at(early)) catch Problem(_) { return }
+  direct = roll_text(text, :at(late)) catch Problem(_) { return }
+  twice = roll_text(halfway.text, :at(late))
   expect read_groups(month, twice.text) == read_groups(month, direct.text)
   expect temperatures_from(month, twice.text, 0) == temperatures_from(month, direct.text, 0)
-  expect roll_text(direct.text, late).text == direct.text
+  expect roll_text(direct.text, :at(late)).text == direct.text
 }
 
 test "a damaged draft is rolled or refused, and never crashes the program" (
@@ -297,5 +297,5 @@ test "a damaged draft is rolled or refused, and never crashes the program" (
   var bytes = sample.written().text.into_bytes()
   at = Int(position) % bytes.size
   if new_byte is some(byte) { bytes[at] = byte } else { bytes.truncate(at) }
-  _ = roll_text(bytes.utf8_lossy(), sample.calendar.stamp(step)) catch Problem(_) { return }
+  _ = roll_text(bytes.utf8_lossy(), :at(sample.calendar.stamp(step))) catch Problem(_) { return }
 }

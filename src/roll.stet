@@ -9,6 +9,7 @@ import ./meaning {
   starts_at, temperatures_from,
 }
 import ./reading { has_no_rmk_in_a_group }
+import ./starts { Start }
 import ./times { Stamp, Time, minutes_per_month }
 
 pub data Rolled { text: Text, summary: Text }
@@ -45,9 +46,9 @@ spec fn is_rolled(before: Draft, after: Draft, start: Int) -> Bool {
     }
 }
 
-pub fn roll_text(text: Str, stamp: Stamp) -> Rolled {
+pub fn roll_text(text: Str, given: Start) -> Rolled {
   // A draft that can be read is only refused for a start outside it, or for being ambiguous.
-  claim if read_draft(text) returns before {
+  claim if read_draft(text) returns before and given is :at(stamp) {
     succeeds == can_be_rolled(before, stamp.time(before.validity.start.day))
   }
 
@@ -55,14 +56,15 @@ pub fn roll_text(text: Str, stamp: Stamp) -> Rolled {
   claim if succeeds {
     before = read_draft(text)
     after = read_draft(result.text)
-    is_rolled(before, after, stamp.time(before.validity.start.day))
+    is_rolled(before, after, given.stamp_in(before).time(before.validity.start.day))
       and after.layout.remarks() == before.layout.remarks()
       and has_no_rmk_in_a_group(before)
       and has_no_rmk_in_a_group(after)
   }
 
   draft = read_draft(text)
-  start = start_time(draft, stamp)
+  stamp = given.stamp_in(draft)
+  start = stamp.time(draft.validity.start.day)
   ambiguity.refuse_if_fm_is_crossed(draft, start)
   rolled = draft.forecast.rolled(start)
   ambiguity.refuse_if_month_matters(draft, start, rolled.opening)
@@ -83,19 +85,6 @@ fn is_faithful(text: Str, wanted: Forecast, remarks: [Str]) -> Bool {
   // Times count from the month in which a draft starts, and the roll may have left a month behind.
   shift = if wanted.validity.start >= minutes_per_month { minutes_per_month } else { 0 }
   wanted.earlier_by(shift) == written.forecast and written.layout.remarks() == remarks
-}
-
-fn start_time(draft: Draft, stamp: Stamp) -> Time {
-  start = stamp.time(draft.validity.start.day)
-  if not draft.forecast.validity.has(start) {
-    validity = draft.layout.words[draft.validity.at]
-    fail Problem {
-      line_number: validity.line_number,
-      message: "the new start, {stamp.day_and_hour()}, isn't within the validity {validity.text}",
-    }
-  }
-
-  start
 }
 
 fn period_text(start: Stamp, end: Stamp) -> Text { "{start.day_and_hour()}/{end.day_and_hour()}" }

@@ -13,10 +13,10 @@ const outlook = """
 
 fn stamp(text: Str) -> Stamp { times.parse_start(text) else panic("a test has a bad time") }
 
-fn rolled(text: Str, start: Str) -> Text { roll_text(text, stamp(start)).text }
+fn rolled(text: Str, start: Str) -> Text { roll_text(text, :at(stamp(start))).text }
 
 test "a roll across a month's end" {
-  result = roll_text(outlook, stamp("0100"))
+  result = roll_text(outlook, :at(stamp("0100")))
   expect result.summary == "EGLL 0100/0124: 1 change folded in, 1 spell dropped, 2 periods clipped"
   expect result.text == """
     # Night shift: the front is slower than the models have it.
@@ -84,7 +84,7 @@ test "a draft is refused at the first word that goes on below an RMK" (sample: S
   written = sample.written(moves_rmk: false)
   stray = written.strays.first() else return
   problem = goes_on(stray.line_number, stray.word)
-  expect roll_text(written.text, sample.calendar.stamp(step)) fails problem
+  expect roll_text(written.text, :at(sample.calendar.stamp(step))) fails problem
 }
 
 test "an RMK remark may come before a word only if that begins a group" {
@@ -194,7 +194,7 @@ test "such a period is no obstacle when both readings agree" {
 
 test "reading back notices a slip in the new text" {
   draft = read_draft(outlook)
-  wanted = draft.forecast.rolled(start_time(draft, stamp("0100")))
+  wanted = draft.forecast.rolled(stamp("0100").time(30))
   text = rolled(outlook, "0100")
   expect is_faithful(text, wanted, draft.layout.remarks())
 
@@ -315,8 +315,8 @@ test "a temperature is dropped once its time is before the new start" {
 }
 
 test "the summary counts temperatures only if some are dropped" {
-  expect roll_text(madrid, stamp("1507")).summary.ends_with(", 0 periods clipped")
-  expect roll_text(madrid, stamp("1516")).summary.ends_with(" clipped, 2 temperatures dropped")
+  expect roll_text(madrid, :at(stamp("1507"))).summary.ends_with(", 0 periods clipped")
+  expect roll_text(madrid, :at(stamp("1516"))).summary.ends_with(" clipped, 2 temperatures dropped")
 }
 
 test "a temperature stays where it was when the change before it goes" {
@@ -349,7 +349,7 @@ test "a temperature's day can settle the month's length" {
 
 test "reading back notices a slip in the temperatures" {
   draft = read_draft(madrid)
-  wanted = draft.forecast.rolled(start_time(draft, stamp("1507")))
+  wanted = draft.forecast.rolled(stamp("1507").time(15))
   text = rolled(madrid, "1507")
   expect is_faithful(text, wanted, [])
 

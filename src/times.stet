@@ -1,8 +1,8 @@
 // A forecast's times give a day of the month, but no month. This module puts them in order.
 //
-// A roll only compares times, and every time that it writes is one that it was given, so each month
-// can be laid out with room for 31 days. A shorter one leaves a gap that nothing falls in. The
-// month's length only matters to two ends that are on either side of that gap (`in_month`).
+// A roll mostly just compares times, so each month can be laid out with room for 31 days. A shorter
+// one leaves a gap that nothing falls in. The month's length only matters to two ends that are on
+// either side of that gap (`in_month`), and to hours that are counted across it (src/starts.stet).
 
 pub const minutes_per_day = 24 * 60
 pub const minutes_per_month = 31 * minutes_per_day
@@ -25,6 +25,11 @@ pub data Period { start: Time, end: Time } where start < end
 pub fn Stamp.time(self, first_day: Day) -> Time {
   month = if @day < first_day { minutes_per_month } else { 0 }
   month + (@day - 1) * minutes_per_day + @hour * 60 + @minute
+}
+
+// Midnight is hour 00 of the day that it begins.
+pub fn stamp_at(time: Time) -> Stamp {
+  Stamp { day: time / minutes_per_day % 31 + 1, hour: time / 60 % 24, minute: time % 60 }
 }
 
 // Writes DDHH.
