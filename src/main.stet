@@ -4,18 +4,19 @@ import io
 import system
 import ./draft { Problem }
 import ./roll { Rolled, roll_text }
-import ./times { Stamp }
+import ./starts { Start }
 
 // A file is only ever changed by replacing it whole.
 claim never uses files except [files.read, io.update]
 
 type StartText = Text
-  where times.parse_start(it) is not none, "must be a day and an hour from 00 to 23, such as 0106"
+  where starts.parse(it) is not none,
+    "must be a day and an hour from 00 to 23, such as 0106, or hours on from +0 to +999, such as +6"
 
 // Rolls an airport forecast forward to a later start, and edits the draft in place.
 data Options {
   file: cli.File,    // the draft, written as a TAF
-  start: StartText,  // the new start, as DDHH
+  start: StartText,  // the new start, as DDHH, or as +N for N hours after the draft's own start
   dry_run: Bool,     // print the rolled draft, and leave the file alone
 }
 
@@ -24,12 +25,12 @@ Options is cli.Cli { file as "FILE", start as "START", dry_run as "-n --dry-run"
 // The draft has been saved, so this isn't reported as a failure to roll it.
 data LostSummary { error: io.Error }
 
-fn roll_contents(path: Path, contents: [u8], start: Stamp) -> Rolled {
-  roll_text(contents.utf8() else fail io.error(path, :not_utf8), :at(start))
+fn roll_contents(path: Path, contents: [u8], start: Start) -> Rolled {
+  roll_text(contents.utf8() else fail io.error(path, :not_utf8), start)
 }
 
 // Returns a summary of what changed.
-fn roll_in_place(path: Path, start: Stamp) -> Text {
+fn roll_in_place(path: Path, start: Start) -> Text {
   var summary = ""
   io.update(path, contents => {
     rolled = roll_contents(path, contents else fail io.error(path, :missing), start)
@@ -47,7 +48,7 @@ fn run(options: Options) {
   claim never uses Console except [io.write_stdout]
 
   path = options.file.path()
-  start = times.parse_start(options.start) else panic("the start was checked as it was read")
+  start = starts.parse(options.start) else panic("the start was checked as it was read")
   if options.dry_run {
     io.write_stdout(roll_contents(path, io.read(path), start).text)
   } else {

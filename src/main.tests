@@ -123,21 +123,114 @@ test "a file that's missing or isn't text" with scenarios {
 }
 
 test "a malformed start is refused" with scenarios {
-  start = each("3024", "100", "noon")
+  start = each("3024", "100", "noon", "6", "+", "+6h", "+1.5", "+1512")
   with_draft(() => {
     result = run_command("draft {start}")
     expect result.exit_code == 2
     expect result.stderr.contains("must be a day and an hour from 00 to 23, such as 0106")
+    expect result.stderr.contains("or hours on from +0 to +999, such as +6")
     expect read_file("draft") == before
   })
 }
 
+test "the help gives both forms of start" with scenarios {
+  with_draft(() => {
+    expect run_command("--help").stdout.contains("as DDHH, or as +N for N hours after")
+  })
+}
+
+const day_shift = """
+  # Day shift
+  TAF EGLL 150455Z 1506/1612 24010KT 9999 SCT030
+    BECMG 1508/1510 20015G25KT RMK ahead of the front
+    TEMPO 1510/1516 4000 RA
+    BECMG 1511/1514 BKN012
+    FM151830 30012KT CAVOK=\n
+  """
+
+test "each roll by hours counts from the start that's in the file" with scenarios {
+  noon = """
+    # Day shift
+    TAF EGLL 150455Z 1512/1612 20015G25KT 9999 SCT030
+      RMK ahead of the front
+      TEMPO 1512/1516 4000 RA
+      BECMG 1512/1514 BKN012
+      FM151830 30012KT CAVOK=\n
+    """
+  unmoved = "EGLL 1506/1612: 0 changes folded in, 0 spells dropped, 0 periods clipped\n"
+
+  with_draft(() => {
+    write_file("draft", day_shift)
+    expect run_command("--dry-run draft +6") == CommandResult { stdout: noon }
+    expect run_command("draft +0") == CommandResult { stdout: unmoved }
+    expect read_file("draft") == day_shift
+
+    expect run_command("draft +6").stdout.starts_with("EGLL 1512/1612: ")
+    expect read_file("draft") == noon
+    expect run_command("draft +6").stdout.starts_with("EGLL 1518/1612: ")
+  })
+}
+
+test "hours that come to midnight give hour 00" with scenarios {
+  madrid = """
+    TAF LEMD 151700Z 1518/1624 22010KT CAVOK TX14/1615Z TN03/1606Z TX11/1518Z
+      BECMG 1520/1522 VRB03KT
+      TEMPO 1521/1524 6000 HZ
+      PROB40 1523/1609 2000 BCFG=\n
+    """
+  summary = "LEMD 1600/1624: 1 change folded in, 1 spell dropped, 1 period clipped,"
+    + " 1 temperature dropped\n"
+  later = "TAF LEMD 151700Z 1607/1624 VRB03KT CAVOK TX14/1615Z\n  PROB40 1607/1609 2000 BCFG=\n"
+
+  with_draft(() => {
+    write_file("draft", madrid)
+    expect run_command("draft +06") == CommandResult { stdout: summary }
+    expect run_command("-n draft +7") == CommandResult { stdout: later }
+  })
+}
+
+test "hours may run to several days" with scenarios {
+  outlook = """
+    KJFK 0912/1412 18012KT P6SM OVC025 WS020/22055KT
+      FM111500 29018G30KT P6SM SCT040
+      TEMPO 1310/1316 3SM -SN
+      FM131630 32010KT 5SM -SN OVC015\n
+    """
+  rolled = "KJFK 1316/1412 29018G30KT P6SM SCT040\n  FM131630 32010KT 5SM -SN OVC015\n"
+
+  with_draft(() => {
+    write_file("draft", outlook)
+    expect run_command("--dry-run draft +100") == CommandResult { stdout: rolled }
+  })
+}
+
+test "a draft that can't be rolled by that many hours is left as it was" with scenarios {
+  flag = each("", "--dry-run ")
+  (text, hours, message) = each(
+    (day_shift, "+30", "2: the new start, +30, isn't within the validity 1506/1612"),
+    (day_shift, "+744", "2: the new start, +744, isn't within the validity 1506/1612"),
+    (
+      before,
+      "+6",
+      "1: the new start, +6, depends on whether the month has more than 30 days;"
+        + " give it as a day and an hour",
+    ),
+  )
+  stderr = "rollforward: draft:{message}\n"
+
+  with_draft(() => {
+    write_file("draft", text)
+    expect run_command("{flag}draft {hours}") == CommandResult { exit_code: 1, stderr }
+    expect read_file("draft") == text
+  })
+}
+
 test "whatever fails, the draft is the old one or the new one" with scenarios {
-  with_draft(() => check_all_or_nothing("draft 0100"))
+  with_draft(() => check_all_or_nothing("draft {each("0100", "+2")}"))
 }
 
 test "two rolls at once act as if one ran after the other" with scenarios {
-  first = each("draft 3022", "draft 0100")
-  second = each("draft 3022", "draft 0100", "--dry-run draft 0102")
+  first = each("draft 3022", "draft 0100", "draft +2")
+  second = each("draft 3022", "draft 0100", "draft +3", "--dry-run draft 0102")
   with_draft(() => check_concurrent(first, second))
 }

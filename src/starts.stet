@@ -8,6 +8,13 @@ pub type Start =
   | at(Stamp)        // a day and an hour
   | hours_on(Hours)  // counted from the start of the draft's validity
 
+// Reads DDHH, or a + and one to three digits.
+pub fn parse(text: Str) -> Start? {
+  digits = text.strip_prefix("+") else return :at(try times.parse_start(text))
+  if digits.size > 3 { return none }
+  :hours_on(try Hours.of(try digits.parse_digits(10)))
+}
+
 // Fails unless the start is within the draft's validity.
 pub fn Start.stamp_in(self, draft: Draft) -> Stamp {
   match self {

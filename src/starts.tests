@@ -1,3 +1,34 @@
+expect parse("1512") == :at(Stamp { day: 15, hour: 12 })
+
+test "hours are a + and one to three digits" {
+  for hours in 0..=999 {
+    for width in 1..=3 { expect parse("+{hours.zero_pad(width)}") == :hours_on(hours) }
+  }
+
+  expect parse(
+    each(
+      "+",
+      "+6h",
+      "+1.5",
+      "+1512",
+      "+0006",
+      "++6",
+      "+-6",
+      "+ 6",
+      "+6 ",
+      "+1_0",
+      "+1e1",
+      "+٦",
+      "6",
+      "06",
+      "006",
+      "-6",
+      " +6",
+      "6+",
+    )
+  ) is none
+}
+
 // The validity is on the second line, and `more` follows the opening conditions.
 fn comes_to(validity: Str, hours: Hours, more: Str = "") -> Text {
   text = "TAF EGLL 311700Z\n{validity} 24010KT CAVOK {more}"
