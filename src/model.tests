@@ -1,8 +1,10 @@
 // Rolls generated drafts, and compares what they say before and after. The model has its own reader
 // and a real calendar, and calls nothing of the program's but `roll_text`.
 import ./draft { Problem }
-import ./roll { roll_text }
+import ./roll { Rolled, roll_text }
 import ./samples { Calendar, Kind, Sample, Step, steps_valid }
+import ./starts { Hours, Start }
+import ./times { Stamp }
 
 // A month in which a draft can be read.
 data Month { first_day: Int, length: Int }
@@ -288,6 +290,52 @@ test "rolling in two steps says the same as rolling in one" (sample: Sample, ste
   expect roll_text(direct.text, :at(late)).text == direct.text
 }
 
+// Counts the hours one by one from the draft's start. Returns none on reaching its end.
+fn counted_on(month: Month, calendar: Calendar, hours: Int) -> Stamp? {
+  var day = month.first_day, hour = calendar.stamp(0).hour
+  for _ in 0..hours {
+    hour = (hour + 1) % 24
+    if hour == 0 { day = day % month.length + 1 }
+    if (Stamp { day, hour }) == calendar.stamp(steps_valid) { return none }
+  }
+
+  Stamp { day, hour }
+}
+
+type Outcome = rolled(Rolled) | refused(Problem)
+
+fn outcome(text: Str, start: Start) -> Outcome {
+  :rolled(roll_text(text, start) catch Problem(problem) { return :refused(problem) })
+}
+
+test "a roll by hours is the roll to the day and hour that they come to in every month" (
+  sample: Sample,
+  step: Step,
+  any_hours: Hours,
+) {
+  calendar = sample.calendar
+  text = sample.written().text
+  months = months_of(text, calendar.first_day())
+
+  // Few numbers up to 999 are within a sample's validity, so these try its steps too.
+  for hours in [step, step * 6, step * 6 + 6, any_hours] {
+    stamps = months.map(month => counted_on(month, calendar, hours))
+    if stamps[0] is some(stamp) and stamps.all(other => other == stamp) {
+      expect outcome(text, :hours_on(hours)) == outcome(text, :at(stamp))
+    } else {
+      is_past_end = stamps.all(stamp => stamp is none)
+      reason = if is_past_end {
+        "isn't within the validity"
+      } else {
+        "depends on whether the month"
+      }
+
+      expect outcome(text, :hours_on(hours)) is :refused(problem)
+        and problem.message.contains(reason)
+    }
+  }
+}
+
 test "a damaged draft is rolled or refused, and never crashes the program" (
   sample: Sample,
   position: u16,
@@ -297,5 +345,6 @@ test "a damaged draft is rolled or refused, and never crashes the program" (
   var bytes = sample.written().text.into_bytes()
   at = Int(position) % bytes.size
   if new_byte is some(byte) { bytes[at] = byte } else { bytes.truncate(at) }
-  _ = roll_text(bytes.utf8_lossy(), :at(sample.calendar.stamp(step))) catch Problem(_) { return }
+  _ = outcome(bytes.utf8_lossy(), :at(sample.calendar.stamp(step)))
+  _ = outcome(bytes.utf8_lossy(), :hours_on(step * 6))
 }
