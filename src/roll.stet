@@ -9,7 +9,7 @@ import ./meaning {
   starts_at, temperatures_from,
 }
 import ./reading { has_no_rmk_in_a_group }
-import ./starts { Start }
+import ./starts { Hours, Start, stands_for }
 import ./times { Stamp, Time, minutes_per_month }
 
 pub data Rolled { text: Text, summary: Text }
@@ -47,16 +47,23 @@ spec fn is_rolled(before: Draft, after: Draft, start: Int) -> Bool {
 }
 
 pub fn roll_text(text: Str, given: Start) -> Rolled {
-  // A draft that can be read is only refused for a start outside it, or for being ambiguous.
-  claim if read_draft(text) returns before and given is :at(stamp) {
-    succeeds == can_be_rolled(before, stamp.time(before.validity.start.day))
+  // A draft that can be read is only refused for a start that isn't one time within it, or for
+  // being ambiguous.
+  claim if read_draft(text) returns before {
+    succeeds == any stamp: Stamp {
+      stands_for(given, before, stamp)
+        and can_be_rolled(before, stamp.time(before.validity.start.day))
+    }
   }
 
   // This holds because the new text is read back below, and not because `rewrite` is proved.
   claim if succeeds {
     before = read_draft(text)
     after = read_draft(result.text)
-    is_rolled(before, after, given.stamp_in(before).time(before.validity.start.day))
+    (any stamp: Stamp {
+      stands_for(given, before, stamp)
+        and is_rolled(before, after, stamp.time(before.validity.start.day))
+    })
       and after.layout.remarks() == before.layout.remarks()
       and has_no_rmk_in_a_group(before)
       and has_no_rmk_in_a_group(after)
@@ -76,6 +83,16 @@ pub fn roll_text(text: Str, given: Start) -> Rolled {
   }
 
   Rolled { text: new_text, summary: summary(draft, start, stamp) }
+}
+
+// A roll by hours gives the same draft and summary as typing the day and hour that they come to.
+pub proof fn hours_roll_as_if_typed(text: Str, hours: Hours, stamp: Stamp) {
+  require read_draft(text) returns draft and stands_for(:hours_on(hours), draft, stamp)
+
+  claim if roll_text(text, :hours_on(hours)) returns counted
+      and roll_text(text, :at(stamp)) returns typed {
+    counted == typed
+  }
 }
 
 // Whether the text reads back as this forecast, with these remarks.

@@ -1,6 +1,6 @@
 // The two ways to give a new start, and the day and hour that each comes to.
 import ./draft { Draft, Problem }
-import ./times { Stamp, Time, minutes_per_day }
+import ./times { Stamp, Time, minutes_per_day, real_minutes }
 
 pub type Hours = Int where 0 <= it <= 999
 
@@ -15,8 +15,37 @@ pub fn parse(text: Str) -> Start? {
   :hours_on(try Hours.of(try digits.parse_digits(10)))
 }
 
-// Fails unless the start is within the draft's validity.
+// Whether the stamp is that many hours after the draft's start on the real calendar, in every month
+// that the draft could be in.
+spec fn is_hours_on(draft: Draft, hours: Int, stamp: Stamp) -> Bool {
+  from = draft.validity.start
+  stamp.hour < 24 and every days in draft.shortest_month..=31 {
+    stamp.day <= days
+      and real_minutes(stamp, from.day, days) == real_minutes(from, from.day, days) + hours * 60
+  }
+}
+
+// Whether the start means this day and hour, which is within the draft's validity.
+pub spec fn stands_for(start: Start, draft: Draft, stamp: Stamp) -> Bool {
+  draft.forecast.validity.has(stamp.time(draft.validity.start.day)) and match start {
+    :at(typed) => stamp == typed
+    :hours_on(hours) => is_hours_on(draft, hours, stamp)
+  }
+}
+
 pub fn Start.stamp_in(self, draft: Draft) -> Stamp {
+  spec from = draft.validity.start
+  proved require from.hour < 24 and from.day <= draft.shortest_month
+  proved require draft.forecast.validity.start == from.time(from.day)
+  proved require draft.forecast.validity.end == draft.validity.end.time(from.day)
+
+  claim if succeeds { stands_for(self, draft, result) }
+
+  // It's only refused if there's no such day and hour, and there are never two.
+  claim every stamp: Stamp {
+    if stands_for(self, draft, stamp) { succeeds and result == stamp }
+  }
+
   match self {
     :at(stamp) => {
       if not draft.forecast.validity.has(stamp.time(draft.validity.start.day)) {

@@ -95,7 +95,7 @@ pub proof fn rolling_keeps_times_apart(first_day: Day, start: Stamp, later: Stam
     == later.time(first_day) - start.time(first_day)
 }
 
-spec fn real_minutes(stamp: Stamp, first_day: Day, month_length: Int) -> Int {
+pub spec fn real_minutes(stamp: Stamp, first_day: Day, month_length: Int) -> Int {
   days = if stamp.day >= first_day { stamp.day } else { month_length + stamp.day }
   (days * 24 + stamp.hour) * 60 + stamp.minute
 }
