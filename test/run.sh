@@ -80,3 +80,13 @@ awk 'BEGIN {
 "$PROGRAM" large 0100 > summary
 cmp expected large
 grep -qF ", 150,000 temperatures dropped" summary
+
+# As many changes, rolled by hours across a month's end. Only the last shows that it has 31 days.
+awk 'BEGIN {
+  print "EGLL 3018/0124 24010KT CAVOK"
+  for (i = 1; i < 300000; i++) print "BECMG 3020/3022 7000"
+  print "TEMPO 3122/0104 RA"
+}' > large
+printf 'EGLL 0100/0124 24010KT 7000 NSC\nTEMPO 0100/0104 RA\n' > expected
+"$PROGRAM" large +30 > /dev/null
+cmp expected large
