@@ -7,6 +7,7 @@ place, and keeps your remarks and layout.
     stet build -o tmp/rollforward
 
     tmp/rollforward FILE START              # START is a day and an hour, DDHH
+    tmp/rollforward FILE +6                 # or a number of hours after the draft's own start
     tmp/rollforward --dry-run FILE START    # prints the result, and leaves the file alone
 
 If egll.taf holds this:
@@ -32,6 +33,20 @@ then `tmp/rollforward egll.taf 0100` prints
 It exits with 1 if the draft can't be rolled, and names the line. It exits with 2 for a wrong command
 line, a file that can't be read or saved, or a dry run that can't be printed. It exits with 3 if the
 draft was rolled and saved, but the summary couldn't be printed.
+
+## A start in hours
+
+START may be a `+` and one to three digits, for that many hours after the start of the validity as it
+stands in the file. The issue time and the clock play no part. `+06` is `+6`, and `+0` is the current
+start. The roll is the same as if you had typed the day and hour, so `+6` takes 1506/1612 to 1512/1612,
+and 1518/1624 to 1600/1624.
+
+The draft is refused and left alone if the hours reach the end of its validity, or if the day that they
+come to depends on the month's length. `+6` on 3018/0124 could be 0100 or 3100, so type the one that
+you mean. It's only accepted if the draft names the 31st, in its validity, a change or a temperature.
+
+Each run moves the draft on again. So if one was interrupted, or couldn't finish saving, look at the
+draft's start before you repeat it.
 
 ## The draft
 
@@ -113,9 +128,16 @@ src/meaning.stet), and any new start within its validity:
 
 Where two such ends are still to come, it's only tested that they stay in their written order.
 
+**Proved of a start in hours** (src/starts.stet and src/roll.stet):
+- The new start is that many hours after the old one on the real calendar, in every month that has all
+  of the draft's days. It's within the validity, and never hour 24.
+- The roll gives the same draft and summary as typing that day and hour.
+
+Reading the number from the command line is only tested.
+
 **Proved of refusing and saving** (src/roll.stet and src/main.stet):
-- A draft that has been read is refused just when the new start is outside its validity, or for one of
-  the two reasons above.
+- A draft that has been read is refused just when the new start is outside its validity, when hours
+  come to a day that depends on the month's length, or when it can be read in two ways, as above.
 - A dry run changes no file, and any other run only replaces a file whole.
 
 **Checked on every run,** before the file is saved: the new text reads back as the rolled forecast,
@@ -129,8 +151,10 @@ messages and their line numbers, and that it's the rolled text that is saved.
 - Their rolls, and those of every draft of three changes from a small set around a month's last
   midnight, are compared with a model that has its own reader and calendar. It also says which must
   be refused.
+- Their rolls by hours have to match the roll to the day and hour that the model counts to, or be
+  refused if its months disagree or the validity has ended.
 - With `RMK` remarks put inside their groups, they have to be refused at the first word that goes on.
 - Doing as the refusal of an ambiguous draft says has to get it rolled.
 - Each form of word is tried, with every slip of one character.
 - Simulations check that a crash, a failing disk or a second roll at the same moment leaves a whole
-  draft.
+  draft, and that two rolls by hours at once add up.
