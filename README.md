@@ -99,8 +99,8 @@ Two kinds of draft can be read two ways. Their roll is refused, and the message 
   taken for code, and each remark begins with one of those and runs just to the end of its line.
 - From the validity on, no word is skipped. Each change has the kind that its keyword says, the times
   that are written after it, and just the words of its own group.
-- The forecast has every temperature that's written, once and in its order, and no other. None is
-  outside the validity.
+- The forecast has every temperature that's written outside a remark, once and in its order, and no
+  other. None is outside the validity.
 - A draft with an `RMK` remark between two words of one group is never accepted.
 
 This stops at the single word. Which element a word describes, whether it's a temperature, and which
@@ -112,8 +112,8 @@ its groups or `#` remarks inside them.
 src/meaning.stet), and any new start within its validity:
 - Every remaining minute has the same prevailing conditions as before, and the same spells and
   gradual changes under way. That includes their wind shear.
-- Those prevailing conditions are the ones that the changes give as they're written. The last to end
-  wins, then an FM over a BECMG, and then the lower one.
+- If several changes have set an element, the last to take effect prevails. In a tie, an FM wins over
+  a BECMG, and otherwise the one that's written later wins.
 - Each element of the new opening line comes from the old one, an FM or a completed BECMG, and so
   never from a spell.
 - A gradual change that isn't complete stays one, with the same end.
@@ -121,19 +121,18 @@ src/meaning.stet), and any new start within its validity:
 - Every temperature from the new start on is kept, unaltered and in its order, and no earlier one.
 
 **Proved of a month's end** (src/times.stet and src/ambiguity.stet):
-- Times are in the real calendar's order for a month of any length, with one exception: the claims
-  above put an end such as 3024 before one of 0100, as a longer month would.
-- The new opening line is right even so, in every month that has all of the draft's days.
-- A month is ruled out just when the draft names a day that it lacks, the issue time aside.
+- The new opening line is right in every month that the draft could be in. That's any month that has
+  all the days in its validity, changes and temperatures.
+- Times are in the real calendar's order in each of those months, with one exception. An end such as
+  3024 counts as earlier than 0100, though they're the same midnight in a month of 30 days.
 
-Where two such ends are still to come, it's only tested that they stay in their written order.
+Where two such ends are still to come, it's only tested that they stay in their written order. A day
+that you type as the new start is taken on trust, even if the real month doesn't have it.
 
 **Proved of a start in hours** (src/starts.stet and src/roll.stet):
-- The new start is that many hours after the old one on the real calendar, in every month that has all
-  of the draft's days. It's within the validity, and never hour 24.
+- The new start is that many hours after the old one on the real calendar, in every month that the
+  draft could be in. It's within the validity, and never hour 24.
 - The roll gives the same draft and summary as typing that day and hour.
-
-Reading the number from the command line is only tested.
 
 **Proved of refusing and saving** (src/roll.stet and src/main.stet):
 - A draft that has been read is refused just when the new start is outside its validity, when hours
@@ -142,11 +141,17 @@ Reading the number from the command line is only tested.
 
 **Checked on every run,** before the file is saved: the new text reads back as the rolled forecast,
 temperatures included, with the same remarks in the same order, and no `RMK` remark inside a group. It's
-proved that no text comes out of a roll without meeting that. Writing the text isn't proved, so a slip
-there would stop the run and leave the draft as it was.
+proved that no text comes out of a roll without meeting that. Writing the text isn't proved. If it
+fails this check, the run stops and the draft is left as it was. The check doesn't compare the heading
+before the validity, such as the airport and the issue time, or which change a remark is beside.
 
-**Only tested,** besides: keeping the layout and each temperature's place in it, the summary, the
-messages and their line numbers, and that it's the rolled text that is saved.
+**Only tested,** besides:
+- Reading the command line, including both forms of START.
+- Keeping the heading, the layout, and each remark's and temperature's place.
+- The summary, the exit codes, and the messages and their line numbers.
+- That it's the rolled text that is saved, and that a refused draft is left alone.
+
+**How it's tested:**
 - Drafts are generated in every form above, and have to be read as what they were made from.
 - Their rolls, and those of every draft of three changes from a small set around a month's last
   midnight, are compared with a model that has its own reader and calendar. It also says which must
