@@ -225,6 +225,41 @@ test "a draft that can't be rolled by that many hours is left as it was" with sc
   })
 }
 
+fn warnings(line_numbers: [Int]) -> Text {
+  advice = "check this remark, since what it followed has changed or gone"
+  line_numbers.map(line_number => "rollforward: draft:{line_number}: {advice}\n").join("")
+}
+
+test "a remark about fine weather that ends up on fog gets a warning" with scenarios {
+  remark = "RMK high confidence, no alternate needed\n"
+  summary = "EGLL 1512/1612: 1 change folded in, 0 spells dropped, 0 periods clipped\n"
+
+  with_draft(() => {
+    write_file("draft", "EGLL 1506/1612 24010KT 9999 SCT030 {remark}  FM151000 30030KT 0200 FG\n")
+    expect run_command("draft +6") == CommandResult { stdout: summary, stderr: warnings([1]) }
+    expect read_file("draft") == "EGLL 1512/1612 30030KT 0200 FG {remark}"
+  })
+}
+
+test "a dropped spell's remark that ends up under another gets a warning" with scenarios {
+  misty = """
+    EGLL 1506/1612 24010KT 9999 SCT030
+      TEMPO 1506/1518 TSRA
+      TEMPO 1507/1509 BR
+      RMK unlikely, ignore for planning\n
+    """
+  rolled = """
+    EGLL 1512/1612 24010KT 9999 SCT030
+      TEMPO 1512/1518 TSRA
+      RMK unlikely, ignore for planning\n
+    """
+
+  with_draft(() => {
+    write_file("draft", misty)
+    expect run_command("-n draft +6") == CommandResult { stdout: rolled, stderr: warnings([3]) }
+  })
+}
+
 test "whatever fails, the draft is the old one or the new one" with scenarios {
   with_draft(() => check_all_or_nothing("draft {each("0100", "+2")}"))
 }
