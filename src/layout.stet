@@ -22,6 +22,9 @@ data Line { indent: Text, words: Span, tail: Text, ending: Text }
 pub type Layout { mark: Text, lines: List<Line>, pub readonly words: List<Word> }
   claim every line in @lines { is_whole_line(line) }
 
+// Where a remark stands, among a layout's lines and among its words.
+pub data RemarkPlace { line_number: Int, words_before: Size }
+
 // The new text of each of a layout's words. An empty one is removed.
 pub type Wording { texts: List<Text> }
 
@@ -167,6 +170,26 @@ pub fn Layout.remarks(self) -> List<Str> {
   claim result.size == @lines.count(line => line.remark() != "")
 
   @lines.map(line => line.remark()).filter(remark => not remark.is_empty())
+}
+
+// Returns the place of each of `remarks`.
+pub fn Layout.remark_places(self) -> List<RemarkPlace> {
+  claim result.map(place => place.line_number - 1)
+    == range_list(0, @lines.size).filter(at => @lines[at].remark() != "")
+  claim every place in result {
+    @lines.get(place.line_number - 1)?.words.to == place.words_before
+  }
+
+  claim result.size == @remarks().size
+
+  var places = List<RemarkPlace>()
+  for at, line in @lines {
+    if not line.remark().is_empty() {
+      places.push(RemarkPlace { line_number: at + 1, words_before: line.words.to })
+    }
+  }
+
+  places
 }
 
 // Returns the position of the next word after each RMK remark, which may be past the last word.

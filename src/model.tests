@@ -38,7 +38,9 @@ fn names_day(text: Str, day: Int) -> Bool {
 // The words for each element. The opening line is read as an FM at the start of the validity.
 data Said { kind: Kind, start: Int, end: Int, elements: Map<Text, Text> }
 
-fn lines_in(text: Str) -> List<Text> { text.replace("\r", "\n").lines().map(line => "{line}") }
+fn lines_in(text: Str) -> List<Text> {
+  text.replace("\r\n", "\n").replace("\r", "\n").lines().map(line => "{line}")
+}
 
 fn remark_at(line: Str) -> Int {
   min(line.find_bytes("RMK") else line.size, line.find('#') else line.size)
@@ -183,6 +185,43 @@ fn does_month_matter(text: Str, months: [Month], start: Str) -> Bool {
   openings.any(opening => opening != openings[0])
 }
 
+// Reads down the draft, and says of each remark whether the roll disturbs what it follows.
+fn remarks_in_doubt(month: Month, text: Str, start: Int) -> List<Bool> {
+  groups = read_groups(month, text)
+  var doubts = List<Bool>(), is_disturbed = false, changes_begun = 0, previous = ""
+  for line in lines_in(text) {
+    code = code_in(line)
+    for word in code.words() {
+      has_keyword = ["FM", "BECMG", "TEMPO", "INTER", "PROB"].any(key => word.starts_with(key))
+      if previous.is_empty() {
+        is_disturbed = prevailing_at(groups, start) != overlaid(Map(), groups[0].elements)
+      } else if has_keyword and not previous.starts_with("PROB") {
+        changes_begun += 1
+        is_disturbed = groups[changes_begun].end <= start
+      } else if temperatures_from(month, word, start) != temperatures_from(month, word, 0) {
+        is_disturbed = true
+      }
+
+      previous = word
+    }
+
+    if remark_at(line) < line.size { doubts.push(is_disturbed) }
+  }
+
+  doubts
+}
+
+fn lines_in_doubt(rolled_text: Str, doubts: [Bool]) -> List<Int> {
+  var line_numbers = List<Int>(), remarks_seen = 0
+  for at, line in lines_in(rolled_text) {
+    if remark_at(line) == line.size { continue }
+    if doubts[remarks_seen] { line_numbers.push(at + 1) }
+    remarks_seen += 1
+  }
+
+  line_numbers
+}
+
 // Expects the roll to be refused just when the draft is ambiguous, and otherwise to be faithful.
 fn check_roll(calendar: Calendar, text: Str, step: Step) {
   start = calendar.start_text(step)
@@ -204,6 +243,9 @@ fn check_roll(calendar: Calendar, text: Str, step: Step) {
       read_groups(month, rolled.text),
       month.minutes(start),
     )
+
+    doubts = remarks_in_doubt(month, text, month.minutes(start))
+    expect rolled.lines_to_check == lines_in_doubt(rolled.text, doubts)
 
     kept = temperatures_from(month, text, month.minutes(start))
     expect temperatures_from(month, rolled.text, 0) == kept

@@ -9,10 +9,12 @@ import ./meaning {
   starts_at, temperatures_from,
 }
 import ./reading { has_no_rmk_in_a_group }
+import ./remarks { are_misleading_lines }
 import ./starts { Hours, Start, stands_for }
 import ./times { Stamp, Time, minutes_per_month }
 
-pub data Rolled { text: Text, summary: Text }
+// `lines_to_check` has the number of each line of `text` whose remark gets a warning.
+pub data Rolled { text: Text, summary: Text, lines_to_check: List<Int> }
 
 spec fn suits_every_month(opening: Conditions, draft: Draft, start: Int) -> Bool {
   every days in draft.shortest_month..=31 {
@@ -69,6 +71,18 @@ pub fn roll_text(text: Str, given: Start) -> Rolled {
       and has_no_rmk_in_a_group(after)
   }
 
+  // There's one warning for each remark that could now mislead, and none for any other.
+  claim if succeeds {
+    before = read_draft(text)
+    after = read_draft(result.text)
+    every stamp: Stamp {
+      if stands_for(given, before, stamp) {
+        start = stamp.time(before.validity.start.day)
+        are_misleading_lines(result.lines_to_check, before, after, start)
+      }
+    }
+  }
+
   draft = read_draft(text)
   stamp = given.stamp_in(draft)
   start = stamp.time(draft.validity.start.day)
@@ -82,7 +96,7 @@ pub fn roll_text(text: Str, given: Start) -> Rolled {
     panic("the rewritten draft doesn't say what was worked out")
   }
 
-  Rolled { text: new_text, summary: summary(draft, start, stamp) }
+  Rolled { text: new_text, summary: summary(draft, start, stamp), lines_to_check: [] }
 }
 
 // A roll by hours gives the same draft and summary as typing the day and hour that they come to.
