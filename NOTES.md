@@ -23,6 +23,9 @@
 10. A roll by hours leaves the same draft, and prints the same summary, as typing the day and hour that
     it comes to.
 11. A start that's given as a day and an hour works exactly as it did before hours could be given.
+12. A roll warns once about each remark whose change it folds in or drops, whose opening conditions it
+    rewrites, or that has a dropped temperature between it and those. It gives the remark's line in the
+    rolled draft, and warns about no other.
 
 ## Other rules
 
@@ -75,6 +78,10 @@
   those three together are written as CAVOK.
 - A remark or a temperature that follows a change that has passed stays where it was, on a line of its
   own if need be.
+- A remark between two words of the heading goes with the opening conditions. A change that's folded in
+  but leaves those as they were gives a warning for its own remarks, and not for theirs.
+- A roll that's saved gives its warnings even if its summary can't be printed. A dry run that can't be
+  printed gives none.
 - The summary only mentions temperatures if some were dropped, as in `, 2 temperatures dropped`.
 - The issue time, and any time inside a remark, are left as they are.
 - A draft is UTF-8. Its line endings and any byte-order mark are kept.

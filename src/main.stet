@@ -29,16 +29,25 @@ fn roll_contents(path: Path, contents: [u8], start: Start) -> Rolled {
   roll_text(contents.utf8() else fail io.error(path, :not_utf8), start)
 }
 
-// Returns a summary of what changed.
-fn roll_in_place(path: Path, start: Start) -> Text {
-  var summary = ""
+// Returns a summary of what changed, and the lines whose remarks get a warning.
+fn roll_in_place(path: Path, start: Start) -> (Text, List<Int>) {
+  var summary = "", lines_to_check = List<Int>()
   io.update(path, contents => {
     rolled = roll_contents(path, contents else fail io.error(path, :missing), start)
     summary = rolled.summary
+    lines_to_check = rolled.lines_to_check
     copy rolled.text.bytes
   })
 
-  summary
+  (summary, lines_to_check)
+}
+
+// A warning that can't be printed doesn't fail the run.
+fn warn_of_remarks(path: Path, line_numbers: [Int]) {
+  advice = "check this remark, since what it followed has changed or gone"
+  for line_number in line_numbers {
+    Log.line(system.unquoted_line("rollforward: {path}:{line_number}: {advice}"))
+  }
 }
 
 fn run(options: Options) {
@@ -50,9 +59,14 @@ fn run(options: Options) {
   path = options.file.path()
   start = starts.parse(options.start) else panic("the start was checked as it was read")
   if options.dry_run {
-    io.write_stdout(roll_contents(path, io.read(path), start).text)
+    rolled = roll_contents(path, io.read(path), start)
+    io.write_stdout(rolled.text)
+    warn_of_remarks(path, rolled.lines_to_check)
   } else {
-    summary = roll_in_place(path, start)
+    (summary, lines_to_check) = roll_in_place(path, start)
+
+    // No later roll will give these warnings, so they can't depend on the summary being printed.
+    warn_of_remarks(path, lines_to_check)
     io.write_stdout("{summary}\n") catch error { fail LostSummary { error } }
   }
 }

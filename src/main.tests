@@ -20,17 +20,23 @@ fn with_draft(scene: fn()) {
   scenarios.run(main, autostart: false, files: [("draft", before)], scene)
 }
 
+fn warnings(line_numbers: [Int]) -> Text {
+  advice = "check this remark, since what it followed has changed or gone"
+  line_numbers.map(line_number => "rollforward: draft:{line_number}: {advice}\n").join("")
+}
+
 test "the draft is edited in place" with scenarios {
   with_draft(() => {
     summary = "EGLL 0100/0124: 1 change folded in, 0 spells dropped, 1 period clipped\n"
-    expect run_command("draft 0100") == CommandResult { stdout: summary }
+    expect run_command("draft 0100") == CommandResult { stdout: summary, stderr: warnings([2]) }
     expect read_file("draft") == after
   })
 }
 
 test "a dry run prints the rolled draft, and leaves the file alone" with scenarios {
   with_draft(() => {
-    expect run_command("--dry-run draft 0100") == CommandResult { stdout: after }
+    expect run_command("--dry-run draft 0100")
+      == CommandResult { stdout: after, stderr: warnings([2]) }
     expect read_file("draft") == before
   })
 }
@@ -161,7 +167,8 @@ test "each roll by hours counts from the start that's in the file" with scenario
 
   with_draft(() => {
     write_file("draft", day_shift)
-    expect run_command("--dry-run draft +6") == CommandResult { stdout: noon }
+    expect run_command("--dry-run draft +6")
+      == CommandResult { stdout: noon, stderr: warnings([3]) }
     expect run_command("draft +0") == CommandResult { stdout: unmoved }
     expect read_file("draft") == day_shift
 
@@ -223,11 +230,6 @@ test "a draft that can't be rolled by that many hours is left as it was" with sc
     expect run_command("{flag}draft {hours}") == CommandResult { exit_code: 1, stderr }
     expect read_file("draft") == text
   })
-}
-
-fn warnings(line_numbers: [Int]) -> Text {
-  advice = "check this remark, since what it followed has changed or gone"
-  line_numbers.map(line_number => "rollforward: draft:{line_number}: {advice}\n").join("")
 }
 
 test "a remark about fine weather that ends up on fog gets a warning" with scenarios {

@@ -170,6 +170,17 @@ pub spec fn is_read_rightly(draft: Draft) -> Bool {
         and follow_on(words, draft.groups, opening.to, words.size - 1)))
 }
 
+// Whether the draft lists its changes, and its temperatures, in the order in which they're written.
+pub spec fn is_in_written_order(draft: Draft) -> Bool {
+  (groups, found) = (draft.groups, draft.temperature_words)
+  (every lower in 0..groups.size {
+    every upper in 0..lower { groups[upper].words.from < groups[lower].words.from }
+  })
+    and every lower in 0..found.size {
+      every upper in 0..lower { found[upper].at < found[lower].at }
+    }
+}
+
 // Whether no RMK remark is between two words of one group. The heading and the opening conditions
 // count as one.
 pub spec fn has_no_rmk_in_a_group(draft: Draft) -> Bool {

@@ -92,11 +92,12 @@ pub fn roll_text(text: Str, given: Start) -> Rolled {
   new_text = rewrite(draft, rolled, stamp)
 
   // The old draft is about to be overwritten, so a slip in writing the new one has to stop the run.
-  if not is_faithful(new_text, rolled, draft.layout.remarks()) {
-    panic("the rewritten draft doesn't say what was worked out")
-  }
+  written = read_back(new_text, rolled, draft.layout.remarks())
+    else panic("the rewritten draft doesn't say what was worked out")
+  prove is_rolled(draft, written, start)
 
-  Rolled { text: new_text, summary: summary(draft, start, stamp), lines_to_check: [] }
+  lines_to_check = remarks.lines_to_check(draft, written, start)
+  Rolled { text: new_text, summary: summary(draft, start, stamp), lines_to_check }
 }
 
 // A roll by hours gives the same draft and summary as typing the day and hour that they come to.
@@ -109,13 +110,15 @@ pub proof fn hours_roll_as_if_typed(text: Str, hours: Hours, stamp: Stamp) {
   }
 }
 
-// Whether the text reads back as this forecast, with these remarks.
-fn is_faithful(text: Str, wanted: Forecast, remarks: [Str]) -> Bool {
-  written = read_draft(text) catch _ { return false }
+// Returns none unless the text reads back as this forecast, with these remarks.
+fn read_back(text: Str, wanted: Forecast, wanted_remarks: [Str]) -> Draft? {
+  written = read_draft(text) catch _ { return none }
 
   // Times count from the month in which a draft starts, and the roll may have left a month behind.
   shift = if wanted.validity.start >= minutes_per_month { minutes_per_month } else { 0 }
-  wanted.earlier_by(shift) == written.forecast and written.layout.remarks() == remarks
+  is_faithful =
+    wanted.earlier_by(shift) == written.forecast and written.layout.remarks() == wanted_remarks
+  if is_faithful { written } else { none }
 }
 
 fn period_text(start: Stamp, end: Stamp) -> Text { "{start.day_and_hour()}/{end.day_and_hour()}" }

@@ -196,7 +196,7 @@ test "reading back notices a slip in the new text" {
   draft = read_draft(outlook)
   wanted = draft.forecast.rolled(stamp("0100").time(30))
   text = rolled(outlook, "0100")
-  expect is_faithful(text, wanted, draft.layout.remarks())
+  expect read_back(text, wanted, draft.layout.remarks()) is not none
 
   (right, wrong) = each(
     ("0100/0124", "3023/0124"),
@@ -207,7 +207,7 @@ test "reading back notices a slip in the new text" {
     ("RMK ahead of the front", ""),
     ("CAVOK", "CAVOC"),
   )
-  expect not is_faithful(text.replace(right, wrong), wanted, draft.layout.remarks())
+  expect read_back(text.replace(right, wrong), wanted, draft.layout.remarks()) is none
 }
 
 test "a period that's written after an FM may begin in the same hour" {
@@ -351,8 +351,8 @@ test "reading back notices a slip in the temperatures" {
   draft = read_draft(madrid)
   wanted = draft.forecast.rolled(stamp("1507").time(15))
   text = rolled(madrid, "1507")
-  expect is_faithful(text, wanted, [])
+  expect read_back(text, wanted, []) is not none
 
   wrong = each("TX14/1515Z", "TNM02/1507Z TX14/1515Z", "TX14/1515Z TN02/1507Z")
-  expect not is_faithful(text.replace("TX14/1515Z TNM02/1507Z", wrong), wanted, [])
+  expect read_back(text.replace("TX14/1515Z TNM02/1507Z", wrong), wanted, []) is none
 }
