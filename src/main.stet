@@ -53,6 +53,14 @@ fn warn_of_remarks(path: Path, line_numbers: [Int]) {
 fn run(options: Options) {
   claim if options.dry_run { io.update never called }
 
+  // Only a roll that has been saved, or printed in a dry run, gives its warnings, and it does so
+  // once.
+  claim before warn_of_remarks(_, _) {
+    if options.dry_run { io.write_stdout returned _ } else { io.update returned _ }
+  }
+
+  claim if succeeds or io.update returned _ { warn_of_remarks.calls.size == 1 }
+
   // Any other way of printing would end the program if it failed, without saying what was saved.
   claim never uses Console except [io.write_stdout]
 

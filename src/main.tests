@@ -1,7 +1,7 @@
 // These tests run the real main on a simulated machine.
 import server/scenarios {
   CommandResult, check_all_or_nothing, check_concurrent, read_file, read_file_bytes, run_command,
-  write_file,
+  set_disk_fault, write_file,
 }
 
 const before = """
@@ -259,6 +259,25 @@ test "a dropped spell's remark that ends up under another gets a warning" with s
   with_draft(() => {
     write_file("draft", misty)
     expect run_command("-n draft +6") == CommandResult { stdout: rolled, stderr: warnings([3]) }
+  })
+}
+
+test "each warning has a line of its own, in the draft's order" with scenarios {
+  flag = each("", "--dry-run ")
+  with_draft(() => {
+    write_file("draft", "{before} # stays\n  TEMPO 3019/3020 BR\n  # goes\n")
+    result = run_command("{flag}draft 0100")
+    expect result.exit_code == 0
+    expect result.stderr == warnings([2, 4])
+  })
+}
+
+test "a roll that isn't saved gives no warnings" with scenarios {
+  stderr = "rollforward: \"draft\": the disk is full\n"
+  with_draft(() => {
+    set_disk_fault(:full)
+    expect run_command("draft 0100") == CommandResult { exit_code: 2, stderr }
+    expect read_file("draft") == before
   })
 }
 

@@ -22,7 +22,9 @@ TAF EGLL 301700Z 0100/0124 20015G25KT 9999 SCT030
 END
 chmod 640 egll.taf
 ln -s egll.taf link
-summary=$("$PROGRAM" link 0100)
+summary=$("$PROGRAM" link 0100 2> error)
+advice="check this remark, since what it followed has changed or gone"
+test "$(cat error)" = "rollforward: link:3: $advice"
 test "$summary" = "EGLL 0100/0124: 1 change folded in, 1 spell dropped, 2 periods clipped"
 diff expected egll.taf
 test -L link
@@ -42,6 +44,27 @@ grep -qF "0101/0124" egll.taf
 test "$code" = 3
 grep -qF "the draft was rolled, but its summary was lost" error
 
+# A dry run that can't be printed gives no warning, but a saved roll does, even with no summary.
+printf 'EGLL 1506/1612 24010KT CAVOK RMK fine\nFM151000 30030KT 0200 FG\n' > fine
+cp fine fog
+code=0
+"$PROGRAM" --dry-run fog +6 > /dev/full 2> error || code=$?
+test "$code" = 2
+test "$(grep -cF "$advice" error)" = 0
+code=0
+"$PROGRAM" fog +6 > /dev/full 2> error || code=$?
+test "$code" = 3
+grep -qxF "rollforward: fog:1: $advice" error
+
+# A warning that can't be printed doesn't fail the roll.
+echo 'EGLL 1512/1612 30030KT 0200 FG RMK fine' > expected
+cp fine fog
+"$PROGRAM" --dry-run fog +6 > printed 2>&-
+cmp expected printed
+"$PROGRAM" fog +6 > summary 2> /dev/full
+cmp expected fog
+grep -qF "1 change folded in" summary
+
 # A draft of 300,000 changes, which would take minutes if the work grew with their square.
 awk 'BEGIN {
   print "EGLL 3018/0124 24010KT CAVOK"
@@ -52,8 +75,11 @@ awk 'BEGIN {
   print "EGLL 0100/0124 30015KT 7000 NSC"
   for (i = 0; i < 100000; i++) print "# " i "\nTEMPO 0100/0104 RA"
 }' > expected
-"$PROGRAM" large 0100 > /dev/null
+"$PROGRAM" large 0100 > /dev/null 2> error
 cmp expected large
+awk -v advice="$advice" 'BEGIN {
+  for (i = 1; i <= 100000; i++) print "rollforward: large:" 2 * i ": " advice
+}' | cmp - error
 
 # As many RMK remarks, of which only the last has wrapped. The draft is refused, and left as it was.
 awk 'BEGIN {
