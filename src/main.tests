@@ -281,6 +281,25 @@ test "a roll that isn't saved gives no warnings" with scenarios {
   })
 }
 
+test "a draft whose remark hides a line break is left as it was" with scenarios {
+  flag = each("", "--dry-run ")
+  (opening, fog) = ("EGLL 1506/1612 24010KT 9999 SCT030", "FM151000 30030KT 0800 FG")
+  (text, line_number, name) = each(
+    ("{opening} RMK dry\u{b}{fog}\n", 1, "U+000B"),
+    ("# Night shift\r\n# pasted\u{2028}TAF {opening}\r\n  {fog} RMK thick\u{c}\r\n", 2, "U+2028"),
+  )
+  stderr = "rollforward: draft:{line_number}: this remark holds {name}, which may look like a line"
+    + " break; put an ordinary line break or a space in its place\n"
+
+  with_draft(() => {
+    write_file("draft", text)
+    for start in ["+6", "+0", "1509", "+999"] {
+      expect run_command("{flag}draft {start}") == CommandResult { exit_code: 1, stderr }
+      expect read_file("draft") == text
+    }
+  })
+}
+
 test "whatever fails, the draft is the old one or the new one" with scenarios {
   with_draft(() => check_all_or_nothing("draft {each("0100", "+2")}"))
 }
