@@ -4,7 +4,7 @@
 import ./codes { Element }
 import ./conditions { Conditions, Elements }
 import ./draft { Draft, Group, PeriodWord, TemperatureWord }
-import ./layout { Word }
+import ./layout { Layout, Word }
 import ./temperatures { stamp_of }
 import ./times { Day, Period }
 
@@ -188,6 +188,13 @@ pub spec fn has_no_rmk_in_a_group(draft: Draft) -> Bool {
     and every group in draft.groups {
       every at in group.words.from + 1..group.words.to { not draft.layout.has_rmk_before(at) }
     }
+}
+
+// Whether a remark has a character that an editor may show as a line break, though it ends no line.
+pub spec fn hides_a_line_break(layout: Layout) -> Bool {
+  any remark in layout.remarks() {
+    any char in remark.chars.remaining() { Int(char) is 0x000b | 0x000c | 0x0085 | 0x2028 | 0x2029 }
+  }
 }
 
 spec fn has_day(word: PeriodWord, day: Int) -> Bool { word.start.day == day or word.end.day == day }

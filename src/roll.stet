@@ -3,12 +3,12 @@ import ./ambiguity
 import ./conditions { Conditions }
 import ./draft { Draft, PeriodWord, Problem, as_written, read_draft }
 import ./forecast { Forecast }
-import ./layout { Span, Wording }
+import ./layout { Layout, Span, Wording }
 import ./meaning {
   all_prevail, are_moved, could_matter, crosses_folded_fm, ends_at, prevailing, says_the_same,
   starts_at, temperatures_from,
 }
-import ./reading { has_no_rmk_in_a_group }
+import ./reading { has_no_rmk_in_a_group, hides_a_line_break }
 import ./remarks { are_misleading_lines }
 import ./starts { Hours, Start, stands_for }
 import ./times { Stamp, Time, minutes_per_month }
@@ -70,6 +70,9 @@ pub fn roll_text(text: Str, given: Start) -> Rolled {
       and has_no_rmk_in_a_group(before)
       and has_no_rmk_in_a_group(after)
   }
+
+  // So what an editor shows on the line below a remark is never rolled as part of that remark.
+  claim if succeeds { not hides_a_line_break(Layout.new(text)) }
 
   // There's one warning for each remark that could now mislead, and none for any other.
   claim if succeeds {

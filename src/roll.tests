@@ -152,6 +152,58 @@ test "RMK remarks may be above the heading, between groups and after the last" {
     """
 }
 
+table HiddenBreak     | text: Str  | code: Str {
+  vertical_tab        | "\u{b}"    | "U+000B"
+  form_feed           | "\u{c}"    | "U+000C"
+  next_line           | "\u{85}"   | "U+0085"
+  line_separator      | "\u{2028}" | "U+2028"
+  paragraph_separator | "\u{2029}" | "U+2029"
+}
+
+fn holds(line_number: Int, hidden: HiddenBreak) -> Problem {
+  message =
+    "this remark holds {hidden.code}, which may look like a line break; put an ordinary line"
+      + " break or a space in its place"
+  Problem { line_number, message }
+}
+
+// The remark may cut a word in two, and the sample may go on below an RMK.
+test "the first line break that a remark hides is reported, ahead of any other mistake" (
+  sample: Sample,
+  position: u16,
+  first: HiddenBreak,
+  second: HiddenBreak,
+  start: Start,
+) {
+  text = sample.written(moves_rmk: false).text
+  above = text.first_bytes(Int(position) % (text.size + 1))
+  below = text.trim_prefix(above)
+  line_number = 1 + above.count("\r") + above.count("\n") - above.count("\r\n")
+  for keyword in ["RMK é", "#"] {
+    for rest in ["", "\n", second.text, "\n# {second.text}\n"] {
+      pasted = "{above} {keyword}{first.text}{rest}{below}"
+      expect roll_text(pasted, start) fails holds(line_number, first)
+    }
+  }
+}
+
+test "such a character outside a remark is part of a word that isn't understood" {
+  word = "{each("RMK", "BR")}{each(HiddenBreak.all).text}#"
+  message = "\"{word}\" isn't wind, visibility, weather or cloud; a remark begins with RMK or #"
+  expect rolled(opening_line + word, "1512") fails Problem { line_number: 2, message }
+}
+
+test "any other character in a remark is kept" {
+  var remark = "RMK Ålesund\tradar… 5\u{a0}km"
+  for code in 0..=0x10ffff {
+    if code is 0x0a..=0x0d | 0x85 | 0x2028 | 0x2029 { continue }
+    if Char.of(u32(code)) is some(char) { remark.push_char(char) }
+  }
+
+  expect rolled("ENAL 1506/1612 24010KT 9999 SCT030\n  TEMPO 1510/1516 4000 RA {remark}\n", "1512")
+    == "ENAL 1512/1612 24010KT 9999 SCT030\n  TEMPO 1512/1516 4000 RA {remark}\n"
+}
+
 test "the new start has to be within the validity" {
   start = each("3017", "2918", "0200", "1512")
   message = "the new start, {start}, isn't within the validity 3018/0124"
