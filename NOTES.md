@@ -26,14 +26,19 @@
 12. A roll warns once about each remark whose change it folds in or drops, whose opening conditions it
     rewrites, or that has a dropped temperature between it and those. It gives the remark's line in the
     rolled draft, and warns about no other.
+13. A draft with U+000B, U+000C, U+0085, U+2028 or U+2029 in a remark is never rolled, and is left as
+    it was.
 
 ## Other rules
 
 - A draft is a TAF. Groups for icing, turbulence, pressure and the like are refused, unless they're in
   a remark.
-- A remark ends with its line, at a CR or an LF, and not at a form feed or U+2028. A change that
-  follows it on that line is part of the remark, since remarks often quote changes.
-- A word that goes on below an `RMK` remark is reported before any other mistake in the draft. That
+- A remark ends with its line, at a CR or an LF. A change that follows it on that line is part of the
+  remark, since remarks often quote changes.
+- The first of rule 13's characters in a remark is reported before any other mistake, unless the file
+  isn't UTF-8, which exits with 2. Outside a remark, one is refused as part of a word that isn't
+  understood. That includes one that touches `RMK`, which then begins no remark.
+- A word that goes on below an `RMK` remark is reported next, before the draft's other mistakes. That
   includes a word that only looks like a keyword, such as `PROBABLY` or `FM1600`, a malformed
   temperature, and a word that's below a remark after the `=`. A real keyword or temperature begins a
   group, and a mistake in that is reported as usual.

@@ -6,8 +6,8 @@ import ./layout { Layout, Span, Word, end_sign }
 import ./meaning { all_prevail, ends_at, falls_within, lies_within, prevailing }
 import ./reading {
   day_of, finds_all, follow_on, has_all_days, has_its_temperatures, has_month_of,
-  has_no_rmk_in_a_group, is_kind_from, is_read_from, is_read_rightly, is_temperature_from,
-  names_day, names_no_day_after, spell_out, spell_out_whole,
+  has_no_rmk_in_a_group, hides_a_line_break, is_kind_from, is_read_from, is_read_rightly,
+  is_temperature_from, names_day, names_no_day_after, spell_out, spell_out_whole,
 }
 import ./temperatures { Temperature }
 import ./times { Day, MonthLength, Period, Stamp, is_in_gap }
@@ -56,6 +56,8 @@ pub fn read_draft(text: Str) -> Draft {
   // So a line on to which an RMK remark has wrapped never adds to the weather of the group above.
   claim if succeeds { has_no_rmk_in_a_group(result) }
 
+  claim if succeeds { not hides_a_line_break(result.layout) }
+
   // The shortest month is the shortest that has every day that's named, and in it, each change and
   // each temperature is within the validity.
   claim if succeeds {
@@ -91,6 +93,7 @@ pub fn read_draft(text: Str) -> Draft {
   }
 
   layout = Layout.new(text)
+  refuse_if_line_break_is_hidden(layout)
   refuse_if_group_goes_on(layout)
   var reader = Reader { words: layout.words }
   station = reader.station()
@@ -161,6 +164,19 @@ pub fn read_draft(text: Str) -> Draft {
     temperature_words,
     forecast,
     shortest_month: reader.shortest_month,
+  }
+}
+
+// What follows such a character would be lost in the remark. That can cause any other mistake, so
+// this is reported first.
+fn refuse_if_line_break_is_hidden(layout: Layout) {
+  claim fails == hides_a_line_break(layout)
+
+  (char, line_number) = layout.hidden_line_break() else return
+  fail Problem {
+    line_number,
+    message: "this remark holds U+{Int(char).hex(4).upper_ascii()}, which may look like a line break;"
+      + " put an ordinary line break or a space in its place",
   }
 }
 

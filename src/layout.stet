@@ -1,6 +1,7 @@
 // Splits a draft into coded words and remarks, and puts it together again with some words changed.
 // Whatever isn't changed comes back byte for byte.
 import ./codes
+import ./reading { has_hidden_break, hides_a_line_break }
 
 const blank = ascii_set(" \t")
 const line_break = ascii_set("\r\n")
@@ -190,6 +191,23 @@ pub fn Layout.remark_places(self) -> List<RemarkPlace> {
   }
 
   places
+}
+
+fn first_hidden_break(remark: Str) -> Char? {
+  claim (result is not none) == has_hidden_break(remark)
+
+  remark.chars.first_where(char => char is '\u{b}' | '\u{c}' | '\u{85}' | '\u{2028}' | '\u{2029}')
+}
+
+// Returns the first character in a remark that an editor may show as a line break, and its line.
+pub fn Layout.hidden_line_break(self) -> (Char, Int)? {
+  claim (result is not none) == hides_a_line_break(self)
+
+  for at, line in @lines {
+    if first_hidden_break(line.remark()) is some(char) { return (char, at + 1) }
+  }
+
+  none
 }
 
 // Returns the position of the next word after each RMK remark, which may be past the last word.

@@ -191,10 +191,12 @@ pub spec fn has_no_rmk_in_a_group(draft: Draft) -> Bool {
 }
 
 // Whether a remark has a character that an editor may show as a line break, though it ends no line.
+pub spec fn has_hidden_break(remark: Str) -> Bool {
+  any char in remark.chars.remaining() { Int(char) is 0x000b | 0x000c | 0x0085 | 0x2028 | 0x2029 }
+}
+
 pub spec fn hides_a_line_break(layout: Layout) -> Bool {
-  any remark in layout.remarks() {
-    any char in remark.chars.remaining() { Int(char) is 0x000b | 0x000c | 0x0085 | 0x2028 | 0x2029 }
-  }
+  any remark in layout.remarks() { has_hidden_break(remark) }
 }
 
 spec fn has_day(word: PeriodWord, day: Int) -> Bool { word.start.day == day or word.end.day == day }
