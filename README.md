@@ -30,6 +30,8 @@ then `tmp/rollforward egll.taf 0100` prints
       BECMG 0100/0102 7000
       FM010630 30012KT CAVOK=
 
+It also warns about the remark on line 3, whose change has been folded in.
+
 It exits with 1 if the draft can't be rolled, and names the line. It exits with 2 for a wrong command
 line, a file that can't be read or saved, or a dry run that can't be printed. It exits with 3 if the
 draft was rolled and saved, but the summary couldn't be printed.
@@ -85,12 +87,36 @@ A group may go on below a `#` remark. So a wrapped `#` remark is still read as f
 wrapped line of an `RMK` remark that reads as a whole change. A wrapped line that reads as a
 temperature is taken for one. Begin each line of a remark with `RMK` or `#`.
 
+**A remark may not hold U+000B, U+000C, U+0085, U+2028 or U+2029.** An editor may show one of those as
+a line break, though it doesn't end the remark. The draft is refused, whatever the new start, and the
+message names the first one and its line. Put an ordinary line break or a space in its place.
+
 A day before the forecast's first day is in the next month, however long this one is.
 
 Two kinds of draft can be read two ways. Their roll is refused, and the message says how to settle it:
 - A period runs across an FM below it that would be folded in, and the period could still matter.
 - The new opening line depends on the month's length. BECMGs that end at 0100 and at 3024 end together
   in a month of 30 days, but not in one of 31.
+
+## Remarks to check
+
+A remark stays where it is, so a roll can leave it beside other weather. Nobody can tell what it's
+about, so **a remark goes with the last change that begins before it, or else with the opening
+conditions.** That holds for `RMK` and `#`, inside a group, and after the final `=`. A remark above the
+heading goes with nothing.
+
+A roll warns about a remark just when it folds in or drops its change, rewrites its opening conditions,
+or drops a temperature that stands between those and the remark. A clipped period or a new validity
+alone gives no warning. Each such remark gets one line on standard error, in the draft's order, in a dry
+run too. The number is its line in the rolled draft:
+
+    rollforward: egll.taf:3: check this remark, since what it followed has changed or gone
+
+The exit code is still 0, even if a warning can't be printed. A roll that's refused, or isn't saved,
+gives no warnings.
+
+**Only the roll that makes the change warns, and a remark about anything else isn't noticed.** So if a
+run was interrupted or couldn't finish saving, and the draft has moved on even so, check all its remarks.
 
 ## What's proved, and what's tested
 
@@ -102,6 +128,7 @@ Two kinds of draft can be read two ways. Their roll is refused, and the message 
 - The forecast has every temperature that's written outside a remark, once and in its order, and no
   other. None is outside the validity.
 - A draft with an `RMK` remark between two words of one group is never accepted.
+- Nor is a draft with U+000B, U+000C, U+0085, U+2028 or U+2029 in a remark.
 
 This stops at the single word. Which element a word describes, whether it's a temperature, and which
 time its digits give, are only tested. So are the heading, that a second wind shear in a group is
@@ -134,6 +161,12 @@ that you type as the new start is taken on trust, even if the real month doesn't
   draft could be in. It's within the validity, and never hour 24.
 - The roll gives the same draft and summary as typing that day and hour.
 
+**Proved of the warnings** (src/remarks.stet, src/roll.stet and src/main.stet):
+- A roll picks out just the remarks that the rule above does, each once, in order, and at its line in
+  the rolled draft. Counting a CR LF as one line break is only tested.
+- A run only warns once it has saved the roll, or printed it in a dry run. That it then prints a line
+  for each remark that was picked out is only tested.
+
 **Proved of refusing and saving** (src/roll.stet and src/main.stet):
 - A draft that has been read is refused just when the new start is outside its validity, when hours
   come to a day that depends on the month's length, or when it can be read in two ways, as above.
@@ -148,17 +181,20 @@ before the validity, such as the airport and the issue time, or which change a r
 **Only tested,** besides:
 - Reading the command line, including both forms of START.
 - Keeping the heading, the layout, and each remark's and temperature's place.
-- The summary, the exit codes, and the messages and their line numbers.
+- The summary, the exit codes, and the messages and their line numbers, including which mistake is
+  reported first.
 - That it's the rolled text that is saved, and that a refused draft is left alone.
 
 **How it's tested:**
 - Drafts are generated in every form above, and have to be read as what they were made from.
 - Their rolls, and those of every draft of three changes from a small set around a month's last
   midnight, are compared with a model that has its own reader and calendar. It also says which must
-  be refused.
+  be refused, and which remarks get a warning.
 - Their rolls by hours have to match the roll to the day and hour that the model counts to, or be
   refused if its months disagree or the validity has ended.
 - With `RMK` remarks put inside their groups, they have to be refused at the first word that goes on.
+- With a remark that hides a line break put anywhere, they have to be refused at that character. Every
+  other character is tried in a remark, and has to be kept.
 - Doing as the refusal of an ambiguous draft says has to get it rolled.
 - Each form of word is tried, with every slip of one character.
 - Simulations check that a crash, a failing disk or a second roll at the same moment leaves a whole
