@@ -1,11 +1,5 @@
 # Notes
 
-## Open questions
-
-- Is it right to refuse hours that run past a day that may be the month's last? `+6` on 3018/0124 comes
-  to 0100 in a month of 30 days, and to 3100 in one of 31. A draft names no month, and the issue time
-  and the clock play no part. So for now it's refused, and the forecaster types the day and hour.
-
 ## Rules that must always hold
 
 1. For every remaining hour, the draft gives the same prevailing and possible conditions as before.

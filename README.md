@@ -118,6 +118,12 @@ gives no warnings.
 **Only the roll that makes the change warns, and a remark about anything else isn't noticed.** So if a
 run was interrupted or couldn't finish saving, and the draft has moved on even so, check all its remarks.
 
+## Other limits
+
+- A draft that's cut short between words may still be rolled, since the final `=` is optional.
+- Elements aren't checked against each other, so a BECMG that omits `NSW` can leave `9999 FG`.
+- Another hard link to the draft keeps the old text, since a roll replaces the file.
+
 ## What's proved, and what's tested
 
 **Proved of reading a draft** (src/layout.stet, and src/draft.stet in the terms of src/reading.stet):
