@@ -2,26 +2,23 @@
 
 ## Rules that must always hold
 
-1. For every remaining hour, the draft gives the same prevailing and possible conditions as before.
+1. For every remaining hour, the draft gives the same prevailing and possible conditions as before,
+   wind shear included.
 2. A temporary spell never becomes the prevailing weather.
 3. A gradual change that's still under way is kept as a change.
-4. Nothing that has passed is left, and no period begins before the new start, even across a
-   month's end.
-5. None of my remarks is lost or altered.
-6. My draft is rolled completely or left as it was. A word that isn't understood is never guessed at.
-7. A draft in which a group goes on below an `RMK` remark is never rolled, and is left as it was. No
-   roll writes such a draft.
-8. A roll keeps every temperature from the new start on, unaltered and in its order, whatever it was
-   written after, and leaves no earlier one.
-9. Every remaining hour has the same prevailing and possible wind shear as before.
+4. No change or temperature that has passed is left, and no period begins before the new start, even
+   across a month's end.
+5. Every temperature from the new start on is kept, unaltered and in its order, whatever it was
+   written after.
+6. No remark is lost or altered.
+7. A draft is rolled completely or left as it was. A word that isn't understood is never guessed at.
+8. A draft is never rolled if a group goes on below an `RMK` remark, or if a remark holds U+000B,
+   U+000C, U+0085, U+2028 or U+2029. No roll writes such a draft.
+9. A roll warns once about each remark whose change it folds in or drops, whose opening conditions it
+   rewrites, or that has a dropped temperature between it and those. It gives the remark's line in the
+   rolled draft, and warns about no other.
 10. A roll by hours leaves the same draft, and prints the same summary, as typing the day and hour that
     it comes to.
-11. A start that's given as a day and an hour works exactly as it did before hours could be given.
-12. A roll warns once about each remark whose change it folds in or drops, whose opening conditions it
-    rewrites, or that has a dropped temperature between it and those. It gives the remark's line in the
-    rolled draft, and warns about no other.
-13. A draft with U+000B, U+000C, U+0085, U+2028 or U+2029 in a remark is never rolled, and is left as
-    it was.
 
 ## Other rules
 
@@ -29,7 +26,7 @@
   a remark.
 - A remark ends with its line, at a CR or an LF. A change that follows it on that line is part of the
   remark, since remarks often quote changes.
-- The first of rule 13's characters in a remark is reported before any other mistake, unless the file
+- The first of rule 8's characters in a remark is reported before any other mistake, unless the file
   isn't UTF-8, which exits with 2. Outside a remark, one is refused as part of a word that isn't
   understood. That includes one that touches `RMK`, which then begins no remark.
 - A word that goes on below an `RMK` remark is reported next, before the draft's other mistakes. That
