@@ -16,6 +16,15 @@ const after = """
     TEMPO 0100/0104 3000 RA
   """
 
+const day_shift = """
+  # Day shift
+  TAF EGLL 150455Z 1506/1612 24010KT 9999 SCT030
+    BECMG 1508/1510 20015G25KT RMK ahead of the front
+    TEMPO 1510/1516 4000 RA
+    BECMG 1511/1514 BKN012
+    FM151830 30012KT CAVOK=\n
+  """
+
 fn with_draft(scene: fn()) {
   scenarios.run(main, autostart: false, files: [("draft", before)], scene)
 }
@@ -62,36 +71,59 @@ test "temperatures outlast their spell, and the summary counts the one that's dr
   })
 }
 
-test "a draft that can't be rolled is left as it was" with scenarios {
+// Expects both a roll and a dry run to refuse the draft, and to leave it as it was. The message
+// begins with its line number.
+fn expect_refusal(text: Str, new_starts: [Str], message: Str) {
+  stderr = "rollforward: draft:{message}\n"
   with_draft(() => {
-    stderr = "rollforward: draft:1: the new start, 3017, isn't within the validity 3018/0124\n"
-    expect run_command("draft 3017") == CommandResult { exit_code: 1, stderr }
-    expect read_file("draft") == before
+    write_file("draft", text)
+    for start in new_starts {
+      for flag in ["", "--dry-run "] {
+        expect run_command("{flag}draft {start}") == CommandResult { exit_code: 1, stderr }
+        expect read_file("draft") == text
+      }
+    }
   })
 }
 
+test "a draft is left as it was if the new start is outside its validity" with scenarios {
+  expect_refusal(before, ["3017"], "1: the new start, 3017, isn't within the validity 3018/0124")
+}
+
+test "a draft that can't be rolled by that many hours is left as it was" with scenarios {
+  expect_refusal(day_shift, ["+30"], "2: the new start, +30, isn't within the validity 1506/1612")
+  expect_refusal(day_shift, ["+744"], "2: the new start, +744, isn't within the validity 1506/1612")
+
+  message = "1: the new start, +6, depends on whether the month has more than 30 days;"
+    + " give it as a day and an hour"
+  expect_refusal(before, ["+6"], message)
+}
+
 test "a draft whose remark may have wrapped is left as it was" with scenarios {
-  flag = each("", "--dry-run ")
   wrapped = """
     TAF EGLL 150500Z 1506/1612 24010KT 9999 SCT030
       {each("BECMG", "TEMPO")} 1508/1510 20015KT RMK SMALL RISK OF
       TSRA
       FM160000 30012KT CAVOK=
     """
-  stderr = `rollforward: draft:3: "TSRA" goes on below an RMK remark; begin this line with RMK if`
-    + " it's part of the remark, or else move the remark below the end of the group\n"
+  message = `3: "TSRA" goes on below an RMK remark; begin this line with RMK if it's part of the`
+    + " remark, or else move the remark below the end of the group"
+  expect_refusal(wrapped, ["1506", "1509", "1512", "1600"], message)
+}
 
-  with_draft(() => {
-    write_file("draft", wrapped)
-    for start in ["1506", "1509", "1512", "1600"] {
-      expect run_command("{flag}draft {start}") == CommandResult { exit_code: 1, stderr }
-      expect read_file("draft") == wrapped
-    }
-  })
+test "a draft whose remark hides a line break is left as it was" with scenarios {
+  (opening, fog) = ("EGLL 1506/1612 24010KT 9999 SCT030", "FM151000 30030KT 0800 FG")
+  (text, line_number, name) = each(
+    ("{opening} RMK dry\u{b}{fog}\n", 1, "U+000B"),
+    ("# Night shift\r\n# pasted\u{2028}TAF {opening}\r\n  {fog} RMK thick\u{c}\r\n", 2, "U+2028"),
+  )
+  message = "{line_number}: this remark holds {name}, which may look like a line break;"
+    + " put an ordinary line break or a space in its place"
+  expect_refusal(text, ["+6", "+0", "1509", "+999"], message)
 }
 
 test "a draft with a temperature out of place or time is left as it was" with scenarios {
-  (text, message) = each(
+  (rest, message) = each(
     (
       "BKN015\n  BECMG 1520/1522 VRB02KT\n  TX09/1514Z TN03/1613Z=\n",
       "3: TN03/1613Z isn't within the forecast's validity",
@@ -101,16 +133,8 @@ test "a draft with a temperature out of place or time is left as it was" with sc
       `2: expected a temperature, a change or the final = after TX09/1514Z, but found "BKN015"`,
     ),
   )
-  paris = "TAF LFPG 150500Z 1506/1612 21008KT 9999 {text}"
-  stderr = "rollforward: draft:{message}\n"
-
-  with_draft(() => {
-    write_file("draft", paris)
-    for start in ["1506", "1512", "1611"] {
-      expect run_command("draft {start}") == CommandResult { exit_code: 1, stderr }
-      expect read_file("draft") == paris
-    }
-  })
+  paris = "TAF LFPG 150500Z 1506/1612 21008KT 9999 {rest}"
+  expect_refusal(paris, ["1506", "1512", "1611"], message)
 }
 
 test "a file that's missing or isn't text" with scenarios {
@@ -144,15 +168,6 @@ test "the help gives both forms of start" with scenarios {
     expect run_command("--help").stdout.contains("as DDHH, or as +N for N hours after")
   })
 }
-
-const day_shift = """
-  # Day shift
-  TAF EGLL 150455Z 1506/1612 24010KT 9999 SCT030
-    BECMG 1508/1510 20015G25KT RMK ahead of the front
-    TEMPO 1510/1516 4000 RA
-    BECMG 1511/1514 BKN012
-    FM151830 30012KT CAVOK=\n
-  """
 
 test "each roll by hours counts from the start that's in the file" with scenarios {
   noon = """
@@ -211,27 +226,6 @@ test "hours may run to several days" with scenarios {
   })
 }
 
-test "a draft that can't be rolled by that many hours is left as it was" with scenarios {
-  flag = each("", "--dry-run ")
-  (text, hours, message) = each(
-    (day_shift, "+30", "2: the new start, +30, isn't within the validity 1506/1612"),
-    (day_shift, "+744", "2: the new start, +744, isn't within the validity 1506/1612"),
-    (
-      before,
-      "+6",
-      "1: the new start, +6, depends on whether the month has more than 30 days;"
-        + " give it as a day and an hour",
-    ),
-  )
-  stderr = "rollforward: draft:{message}\n"
-
-  with_draft(() => {
-    write_file("draft", text)
-    expect run_command("{flag}draft {hours}") == CommandResult { exit_code: 1, stderr }
-    expect read_file("draft") == text
-  })
-}
-
 test "a remark about fine weather that ends up on fog gets a warning" with scenarios {
   remark = "RMK high confidence, no alternate needed\n"
   summary = "EGLL 1512/1612: 1 change folded in, 0 spells dropped, 0 periods clipped\n"
@@ -278,25 +272,6 @@ test "a roll that isn't saved gives no warnings" with scenarios {
     set_disk_fault(:full)
     expect run_command("draft 0100") == CommandResult { exit_code: 2, stderr }
     expect read_file("draft") == before
-  })
-}
-
-test "a draft whose remark hides a line break is left as it was" with scenarios {
-  flag = each("", "--dry-run ")
-  (opening, fog) = ("EGLL 1506/1612 24010KT 9999 SCT030", "FM151000 30030KT 0800 FG")
-  (text, line_number, name) = each(
-    ("{opening} RMK dry\u{b}{fog}\n", 1, "U+000B"),
-    ("# Night shift\r\n# pasted\u{2028}TAF {opening}\r\n  {fog} RMK thick\u{c}\r\n", 2, "U+2028"),
-  )
-  stderr = "rollforward: draft:{line_number}: this remark holds {name}, which may look like a line"
-    + " break; put an ordinary line break or a space in its place\n"
-
-  with_draft(() => {
-    write_file("draft", text)
-    for start in ["+6", "+0", "1509", "+999"] {
-      expect run_command("{flag}draft {start}") == CommandResult { exit_code: 1, stderr }
-      expect read_file("draft") == text
-    }
   })
 }
 
