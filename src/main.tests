@@ -25,6 +25,8 @@ const day_shift = """
     FM151830 30012KT CAVOK=\n
   """
 
+const month_end = "TAF EGLL 301700Z 3018/0124 24010KT 9999 SCT030\n  TEMPO 3022/0104 3000 RA=\n"
+
 fn with_draft(scene: fn()) {
   scenarios.run(main, autostart: false, files: [("draft", before)], scene)
 }
@@ -47,6 +49,49 @@ test "a dry run prints the rolled draft, and leaves the file alone" with scenari
     expect run_command("--dry-run draft 0100")
       == CommandResult { stdout: after, stderr: warnings([2]) }
     expect read_file("draft") == before
+  })
+}
+
+test "a day and an hour cross a month's end that hours can't" with scenarios {
+  summary = "EGLL 0100/0124: 0 changes folded in, 0 spells dropped, 1 period clipped\n"
+  rolled = "TAF EGLL 301700Z 0100/0124 24010KT 9999 SCT030\n  TEMPO 0100/0104 3000 RA=\n"
+
+  with_draft(() => {
+    write_file("draft", month_end)
+    expect run_command("draft 0100") == CommandResult { stdout: summary }
+    expect read_file("draft") == rolled
+  })
+}
+
+test "changes that are written out of order are folded in by their times" with scenarios {
+  sydney = """
+    YSSY 1506/1612 18010KT CAVOK
+      BECMG 1510/1512 3000 BR
+      BECMG 1507/1509 20015KT 8000
+      INTER 1511/1515 1000 +SHRA
+      FM151230 25010KT 9999 SCT020=\n
+    """
+  rolled = """
+    YSSY 1512/1612 20015KT 3000 BR NSC
+      INTER 1512/1515 1000 +SHRA
+      FM151230 25010KT 9999 SCT020=\n
+    """
+
+  with_draft(() => {
+    write_file("draft", sydney)
+    expect run_command("--dry-run draft 1512") == CommandResult { stdout: rolled }
+  })
+}
+
+test "a byte-order mark, CR LF and the final = outlast every change" with scenarios {
+  new_york = "\u{feff}KJFK 1506/1524 24010KT P6SM SKC\r\n"
+    + "  FM150800 18005KT 1 1/2SM BR OVC004\r\n"
+    + "  BECMG 1506/1508 27020KT=\r\n"
+  rolled = "\u{feff}KJFK 1509/1524 18005KT 1 1/2SM BR OVC004=\r\n"
+
+  with_draft(() => {
+    write_file("draft", new_york)
+    expect run_command("--dry-run draft 1509") == CommandResult { stdout: rolled }
   })
 }
 
@@ -97,6 +142,7 @@ test "a draft that can't be rolled by that many hours is left as it was" with sc
   message = "1: the new start, +6, depends on whether the month has more than 30 days;"
     + " give it as a day and an hour"
   expect_refusal(before, ["+6"], message)
+  expect_refusal(month_end, ["+6"], message)
 }
 
 test "a draft whose remark may have wrapped is left as it was" with scenarios {
@@ -137,12 +183,42 @@ test "a draft with a temperature out of place or time is left as it was" with sc
   expect_refusal(paris, ["1506", "1512", "1611"], message)
 }
 
+test "a draft with a word that isn't understood is left as it was" with scenarios {
+  text = "EGLL 1506/1612 24010KT 9999 SCT030\n  TEMPO 1507/1509 4000 BR Q1013\n"
+  message = `2: "Q1013" isn't wind, visibility, weather or cloud; a remark begins with RMK or #`
+  expect_refusal(text, ["1512"], message)
+}
+
+test "a draft whose spell runs across an FM that has passed is left as it was" with scenarios {
+  text = """
+    TAF EGLL 150500Z 1506/1612 24010KT 9999 SCT030
+      TEMPO 1508/1516 4000 RA
+      FM151000 30015KT CAVOK=\n
+    """
+  message = "2: this period runs across the FM on line 3; remove it if the FM ends it,"
+    + " or else move it below the FM"
+  expect_refusal(text, ["+6"], message)
+}
+
+test "a draft whose new opening line depends on the month is left as it was" with scenarios {
+  text = """
+    EGLL 3018/0124 24010KT 9999 SCT030
+      BECMG 3022/0100 18005KT
+      BECMG 3022/3024 30020KT\n
+    """
+  message = "3: whether this wind or the one on line 2 prevails depends on the month;"
+    + " end this change at 0100 if it has 30 days, or else at 3100"
+  expect_refusal(text, ["0100"], message)
+}
+
 test "a file that's missing or isn't text" with scenarios {
   flag = each("", "--dry-run ")
   with_draft(() => {
-    expect run_command("{flag}other 0100")
-      == CommandResult { exit_code: 2, stderr: "rollforward: \"other\": no such file or folder\n" }
-    expect read_file("other") is none
+    stderr = "rollforward: \"other\": no such file or folder\n"
+    for start in ["0100", "+6"] {
+      expect run_command("{flag}other {start}") == CommandResult { exit_code: 2, stderr }
+      expect read_file("other") is none
+    }
 
     latin_1 = concat([before, " # 5", [0xb0]])
     write_file("draft", latin_1)
