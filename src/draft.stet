@@ -5,10 +5,12 @@ import ./forecast { Change, Forecast }
 import ./layout { Layout, Span, Word, end_sign }
 import ./meaning { all_prevail, ends_at, falls_within, lies_within, prevailing }
 import ./reading {
-  day_of, finds_all, follow_on, has_all_days, has_its_temperatures, has_month_of,
-  has_no_rmk_in_a_group, hides_a_line_break, is_kind_from, is_read_from, is_read_rightly,
-  is_temperature_from, names_day, names_no_day_after, spell_out, spell_out_whole,
+  day_of, finds_all, follow_on, has_all_days, has_its_temperatures, has_month_of, is_kind_from,
+  is_read_from, is_read_rightly, is_temperature_from, names_day, names_no_day_after, spell_out,
+  spell_out_whole,
 }
+import ./remark_spec { has_no_rmk_in_a_group, hides_a_line_break }
+import ./remarks
 import ./temperatures { Temperature }
 import ./times { Day, MonthLength, Period, Stamp, is_in_gap }
 
@@ -93,8 +95,7 @@ pub fn read_draft(text: Str) -> Draft {
   }
 
   layout = Layout.new(text)
-  refuse_if_line_break_is_hidden(layout)
-  refuse_if_group_goes_on(layout)
+  remarks.refuse_if_end_is_unclear(layout)
   var reader = Reader { words: layout.words }
   station = reader.station()
   validity_word = reader.period_word()
@@ -167,22 +168,9 @@ pub fn read_draft(text: Str) -> Draft {
   }
 }
 
-// What follows such a character would be lost in the remark. That can cause any other mistake, so
-// this is reported first.
-fn refuse_if_line_break_is_hidden(layout: Layout) {
-  claim fails == hides_a_line_break(layout)
-
-  (char, line_number) = layout.hidden_line_break() else return
-  fail Problem {
-    line_number,
-    message: "this remark holds U+{Int(char).hex(4).upper_ascii()}, which may look like a line break;"
-      + " put an ordinary line break or a space in its place",
-  }
-}
-
 // Whether this word begins the forecast or a change, or is a temperature or the final =. A word
 // such as PROBABLY isn't, though `starts_group` takes it for a mistyped keyword.
-fn may_follow_rmk(words: [Word], at: Size) -> Bool {
+pub fn may_follow_rmk(words: [Word], at: Size) -> Bool {
   if at == 0 { return true }
   word = words[at].text
   if word == end_sign { return at == words.size - 1 }
@@ -194,25 +182,6 @@ fn may_follow_rmk(words: [Word], at: Size) -> Bool {
 // Whether the words from one position up to another all go on with a group that has begun.
 spec fn go_on(words: [Word], from: Int, to: Int) -> Bool {
   0 <= from and to <= words.size and every at in from..to { not may_follow_rmk(words, at) }
-}
-
-// The line below an RMK remark may be the rest of that remark, and so can't be trusted as weather.
-// This comes before the words are read, so that it gives the same advice whatever they are.
-fn refuse_if_group_goes_on(layout: Layout) {
-  claim succeeds == every at in 0..layout.words.size {
-    if layout.has_rmk_before(at) { may_follow_rmk(layout.words, at) }
-  }
-
-  words = layout.words
-  for at in layout.positions_after_rmk() {
-    if at < words.size and not may_follow_rmk(words, at) {
-      fail Problem {
-        line_number: words[at].line_number,
-        message: "\"{words[at].text}\" goes on below an RMK remark; begin this line with RMK if it's"
-          + " part of the remark, or else move the remark below the end of the group",
-      }
-    }
-  }
 }
 
 // This is empty after the last word.

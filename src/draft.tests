@@ -158,5 +158,5 @@ test "a draft is read as exactly what it was written from" (sample: Sample) {
     Temperature { word: reading.word(calendar), time: time_of(calendar, reading.step) }
   })
 
-  expect draft.layout.remarks().map(remark => "{remark}") == written.remarks
+  expect draft.layout.remark_texts().map(remark => "{remark}") == written.remarks
 }

@@ -1,7 +1,6 @@
 // Splits a draft into coded words and remarks, and puts it together again with some words changed.
 // Whatever isn't changed comes back byte for byte.
 import ./codes
-import ./reading { has_hidden_break, hides_a_line_break }
 
 const blank = ascii_set(" \t")
 const line_break = ascii_set("\r\n")
@@ -23,8 +22,9 @@ data Line { indent: Text, words: Span, tail: Text, ending: Text }
 pub type Layout { mark: Text, lines: List<Line>, pub readonly words: List<Word> }
   claim every line in @lines { is_whole_line(line) }
 
-// Where a remark stands, among a layout's lines and among its words.
-pub data RemarkPlace { line_number: Int, words_before: Size }
+// `text` runs from the RMK or # to the end of the line. `words_before` counts the layout's words
+// that come before it, and so is also the position of the next word, if there is one.
+pub data Remark { text: Str, line_number: Int, words_before: Size }
 
 // The new text of each of a layout's words. An empty one is removed.
 pub type Wording { texts: List<Text> }
@@ -83,6 +83,10 @@ spec fn are_in_place(lines: [Line], word_count: Int) -> Bool {
   lines[0].words.from == 0
     and last.words.to == word_count
     and every at in 1..lines.size { lines[at].words.from == lines[at - 1].words.to }
+}
+
+spec fn is_from(line: Line, remark: Remark) -> Bool {
+  remark.text == line.remark() and remark.words_before == line.words.to
 }
 
 // Whether there's an RMK remark between the word at this position and the one before it.
@@ -166,56 +170,32 @@ fn Line.remark(self) -> Str {
   @tail[@tail.skip(0, blank)..]
 }
 
-pub fn Layout.remarks(self) -> List<Str> {
-  claim every line in @lines { line.remark() == "" or result.has(line.remark()) }
-  claim result.size == @lines.count(line => line.remark() != "")
-
-  @lines.map(line => line.remark()).filter(remark => not remark.is_empty())
-}
-
-// Returns the place of each of `remarks`.
-pub fn Layout.remark_places(self) -> List<RemarkPlace> {
-  claim result.map(place => place.line_number - 1)
+pub fn Layout.remarks(self) -> List<Remark> {
+  // There's one for each line that has a remark, in the lines' order.
+  claim result.map(remark => remark.line_number - 1)
     == range_list(0, @lines.size).filter(at => @lines[at].remark() != "")
-  claim every place in result {
-    @lines.get(place.line_number - 1)?.words.to == place.words_before
+  claim result.size == @lines.count(line => line.remark() != "")
+  claim every line in @lines {
+    line.remark() == "" or any remark in result { is_from(line, remark) }
   }
 
-  claim result.size == @remarks().size
+  claim every remark in result {
+    @lines.get(remark.line_number - 1) is some(line) and is_from(line, remark)
+  }
 
-  var places = List<RemarkPlace>()
+  var remarks = List<Remark>()
   for at, line in @lines {
-    if not line.remark().is_empty() {
-      places.push(RemarkPlace { line_number: at + 1, words_before: line.words.to })
+    text = line.remark()
+    if not text.is_empty() {
+      remarks.push(Remark { text, line_number: at + 1, words_before: line.words.to })
     }
   }
 
-  places
+  remarks
 }
 
-fn first_hidden_break(remark: Str) -> Char? {
-  claim (result is not none) == has_hidden_break(remark)
-
-  remark.chars.first_where(char => char is '\u{b}' | '\u{c}' | '\u{85}' | '\u{2028}' | '\u{2029}')
-}
-
-// Returns the first character in a remark that an editor may show as a line break, and its line.
-pub fn Layout.hidden_line_break(self) -> (Char, Int)? {
-  claim (result is not none) == hides_a_line_break(self)
-
-  for at, line in @lines {
-    if first_hidden_break(line.remark()) is some(char) { return (char, at + 1) }
-  }
-
-  none
-}
-
-// Returns the position of the next word after each RMK remark, which may be past the last word.
-pub fn Layout.positions_after_rmk(self) -> List<Size> {
-  claim every at: Size { result.has(at) == @has_rmk_before(at) }
-
-  @lines.filter_map(line => if line.remark().starts_with("RMK") { line.words.to } else { none })
-}
+// A roll may move the remarks, but has to leave these as they were.
+pub fn Layout.remark_texts(self) -> List<Str> { @remarks().map(remark => remark.text) }
 
 pub fn Layout.wording(self) -> Wording { Wording { texts: @words.map(word => word.text) } }
 

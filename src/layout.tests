@@ -15,7 +15,14 @@ expect Layout.new("A\r\n\nB\rC").words.map(word => word.line_number) == [1, 3, 4
 test "a remark runs to the end of its line" {
   text = "# top\nA RMK TEMPO 0100/0102=\nB #naïve \n"
   expect words_of(text) == ["A", "B"]
-  expect Layout.new(text).remarks() == ["# top", "RMK TEMPO 0100/0102=", "#naïve "]
+  expect Layout.new(text).remark_texts() == ["# top", "RMK TEMPO 0100/0102=", "#naïve "]
+}
+
+test "a remark has its line, and the number of words before it" {
+  expect Layout.new("# top\nA B\r\n\nC RMK end").remarks() == [
+    Remark { text: "# top", line_number: 1, words_before: 0 },
+    Remark { text: "RMK end", line_number: 4, words_before: 3 },
+  ]
 }
 
 table Piece | text: Str {

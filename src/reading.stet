@@ -181,24 +181,6 @@ pub spec fn is_in_written_order(draft: Draft) -> Bool {
     }
 }
 
-// Whether no RMK remark is between two words of one group. The heading and the opening conditions
-// count as one.
-pub spec fn has_no_rmk_in_a_group(draft: Draft) -> Bool {
-  (every at in 1..draft.opening_words.to { not draft.layout.has_rmk_before(at) })
-    and every group in draft.groups {
-      every at in group.words.from + 1..group.words.to { not draft.layout.has_rmk_before(at) }
-    }
-}
-
-// Whether a remark has a character that an editor may show as a line break, though it ends no line.
-pub spec fn has_hidden_break(remark: Str) -> Bool {
-  any char in remark.chars.remaining() { Int(char) is 0x000b | 0x000c | 0x0085 | 0x2028 | 0x2029 }
-}
-
-pub spec fn hides_a_line_break(layout: Layout) -> Bool {
-  any remark in layout.remarks() { has_hidden_break(remark) }
-}
-
 spec fn has_day(word: PeriodWord, day: Int) -> Bool { word.start.day == day or word.end.day == day }
 
 pub spec fn names_day(words: [Word], group: Group, day: Int) -> Bool {

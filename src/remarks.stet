@@ -1,40 +1,53 @@
-// Which remarks the forecaster has to check after a roll. Nobody can tell what a remark is about,
-// so it goes with the last change that begins before it, or else with the opening conditions.
-import ./draft { Draft, Group, TemperatureWord }
-import ./meaning { ends_at, prevailing }
+// The rules for remarks: which of them get a draft refused, and which get a warning after a roll.
+import ./draft { Draft, Problem, TemperatureWord, may_follow_rmk }
+import ./layout { Layout, Remark, Word }
+import ./meaning { prevailing }
 import ./reading { is_in_written_order }
+import ./remark_spec { are_misleading_lines, could_mislead, has_hidden_break, hides_a_line_break }
 import ./times { Time }
 
-// Whether the roll drops a temperature among the words from one position up to another.
-spec fn drops_temperature(draft: Draft, start: Int, from: Int, to: Int) -> Bool {
-  any word in draft.temperature_words { from <= word.at < to and word.temperature.time < start }
+// A remark ends with its line. This refuses a draft in which one seems to end sooner, or may have
+// been meant to end later. It needs no word to be understood, so its advice is the same whatever
+// they are.
+pub fn refuse_if_end_is_unclear(layout: Layout) {
+  claim succeeds
+    == (not hides_a_line_break(layout) and every at in 0..layout.words.size {
+      if layout.has_rmk_before(at) { may_follow_rmk(layout.words, at) }
+    })
+
+  // A hidden line break can cause any other mistake, so it's reported first, wherever it is.
+  remarks = layout.remarks()
+  for remark in remarks { refuse_if_line_break_is_hidden(remark) }
+  for remark in remarks { refuse_if_group_goes_on(remark, layout.words) }
 }
 
-spec fn is_last_before(groups: [Group], group: Group, at: Int) -> Bool {
-  group.words.from < at and not any other in groups { group.words.from < other.words.from < at }
+// An editor may show one of these as a line break, though it ends no line.
+fn looks_like_line_break(char: Char) -> Bool {
+  char is '\u{b}' | '\u{c}' | '\u{85}' | '\u{2028}' | '\u{2029}'
 }
 
-// Whether what a remark followed has changed or gone. It stands after `at` of the draft's words.
-spec fn could_mislead(draft: Draft, start: Int, at: Int) -> Bool {
-  if at == 0 { return false }
-  if every group in draft.groups { group.words.from >= at } {
-    opening = draft.forecast.opening
-    return prevailing(opening, draft.forecast.changes, start) != opening
-      or drops_temperature(draft, start, 0, at)
+// What seems to be on the next line would be lost in the remark.
+fn refuse_if_line_break_is_hidden(remark: Remark) {
+  claim fails == has_hidden_break(remark.text)
+
+  char = remark.text.chars.first_where(looks_like_line_break) else return
+  fail Problem {
+    line_number: remark.line_number,
+    message: "this remark holds U+{Int(char).hex(4).upper_ascii()}, which may look like a line break;"
+      + " put an ordinary line break or a space in its place",
   }
-
-  any group in draft.groups {
-    is_last_before(draft.groups, group, at)
-      and (ends_at(group.change) <= start or drops_temperature(draft, start, group.words.from, at))
-  }
 }
 
-// Whether these are the lines, in the rolled draft, of just the remarks that could mislead.
-pub spec fn are_misleading_lines(lines: [Int], before: Draft, after: Draft, start: Int) -> Bool {
-  (was, now) = (before.layout.remark_places(), after.layout.remark_places())
-  misleading =
-    range_list(0, was.size).filter(index => could_mislead(before, start, was[index].words_before))
-  was.size == now.size and lines == misleading.map(index => now[index].line_number)
+// The line below an RMK remark may be the rest of that remark, and so can't be trusted as weather.
+fn refuse_if_group_goes_on(remark: Remark, words: [Word]) {
+  next = remark.words_before
+  if remark.text.starts_with("RMK") and next < words.size and not may_follow_rmk(words, next) {
+    fail Problem {
+      line_number: words[next].line_number,
+      message: "\"{words[next].text}\" goes on below an RMK remark; begin this line with RMK if it's"
+        + " part of the remark, or else move the remark below the end of the group",
+    }
+  }
 }
 
 fn needs_checking(
@@ -72,7 +85,7 @@ pub fn lines_to_check(before: Draft, after: Draft, start: Time) -> List<Int> {
 
   claim are_misleading_lines(result, before, after, start)
 
-  (was, now) = (before.layout.remark_places(), after.layout.remark_places())
+  (was, now) = (before.layout.remarks(), after.layout.remarks())
   dropped = before.temperature_words.filter(word => word.temperature.has_passed(start))
   is_opening_rewritten = after.forecast.opening != before.forecast.opening
   var lines = List<Int>()

@@ -8,8 +8,8 @@ import ./meaning {
   all_prevail, are_moved, could_matter, crosses_folded_fm, ends_at, prevailing, says_the_same,
   starts_at, temperatures_from,
 }
-import ./reading { has_no_rmk_in_a_group, hides_a_line_break }
-import ./remarks { are_misleading_lines }
+import ./remark_spec { are_misleading_lines, has_no_rmk_in_a_group, hides_a_line_break }
+import ./remarks
 import ./starts { Hours, Start, stands_for }
 import ./times { Stamp, Time, minutes_per_month }
 
@@ -66,7 +66,7 @@ pub fn roll_text(text: Str, given: Start) -> Rolled {
       stands_for(given, before, stamp)
         and is_rolled(before, after, stamp.time(before.validity.start.day))
     })
-      and after.layout.remarks() == before.layout.remarks()
+      and after.layout.remark_texts() == before.layout.remark_texts()
       and has_no_rmk_in_a_group(before)
       and has_no_rmk_in_a_group(after)
   }
@@ -95,7 +95,7 @@ pub fn roll_text(text: Str, given: Start) -> Rolled {
   new_text = rewrite(draft, rolled, stamp)
 
   // The old draft is about to be overwritten, so a slip in writing the new one has to stop the run.
-  written = read_back(new_text, rolled, draft.layout.remarks())
+  written = read_back(new_text, rolled, draft.layout.remark_texts())
     else panic("the rewritten draft doesn't say what was worked out")
   prove is_rolled(draft, written, start)
 
@@ -120,7 +120,7 @@ fn read_back(text: Str, wanted: Forecast, wanted_remarks: [Str]) -> Draft? {
   // Times count from the month in which a draft starts, and the roll may have left a month behind.
   shift = if wanted.validity.start >= minutes_per_month { minutes_per_month } else { 0 }
   is_faithful =
-    wanted.earlier_by(shift) == written.forecast and written.layout.remarks() == wanted_remarks
+    wanted.earlier_by(shift) == written.forecast and written.layout.remark_texts() == wanted_remarks
   if is_faithful { written } else { none }
 }
 

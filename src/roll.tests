@@ -248,7 +248,7 @@ test "reading back notices a slip in the new text" {
   draft = read_draft(outlook)
   wanted = draft.forecast.rolled(stamp("0100").time(30))
   text = rolled(outlook, "0100")
-  expect read_back(text, wanted, draft.layout.remarks()) is not none
+  expect read_back(text, wanted, draft.layout.remark_texts()) is not none
 
   (right, wrong) = each(
     ("0100/0124", "3023/0124"),
@@ -259,7 +259,7 @@ test "reading back notices a slip in the new text" {
     ("RMK ahead of the front", ""),
     ("CAVOK", "CAVOC"),
   )
-  expect read_back(text.replace(right, wrong), wanted, draft.layout.remarks()) is none
+  expect read_back(text.replace(right, wrong), wanted, draft.layout.remark_texts()) is none
 }
 
 test "a period that's written after an FM may begin in the same hour" {
