@@ -31,15 +31,15 @@ fn roll_contents(path: Path, contents: [u8], start: Start) -> Rolled {
 
 // Returns a summary of what changed, and the lines whose remarks get a warning.
 fn roll_in_place(path: Path, start: Start) -> (Text, List<Int>) {
-  var summary = "", lines_to_check = List<Int>()
+  var summary = "", warning_lines = List<Int>()
   io.update(path, contents => {
     rolled = roll_contents(path, contents else fail io.error(path, :missing), start)
     summary = rolled.summary
-    lines_to_check = rolled.lines_to_check
+    warning_lines = rolled.warning_lines
     copy rolled.text.bytes
   })
 
-  (summary, lines_to_check)
+  (summary, warning_lines)
 }
 
 // A warning that can't be printed doesn't fail the run.
@@ -69,12 +69,12 @@ fn run(options: Options) {
   if options.dry_run {
     rolled = roll_contents(path, io.read(path), start)
     io.write_stdout(rolled.text)
-    warn_of_remarks(path, rolled.lines_to_check)
+    warn_of_remarks(path, rolled.warning_lines)
   } else {
-    (summary, lines_to_check) = roll_in_place(path, start)
+    (summary, warning_lines) = roll_in_place(path, start)
 
     // No later roll will give these warnings, so they can't depend on the summary being printed.
-    warn_of_remarks(path, lines_to_check)
+    warn_of_remarks(path, warning_lines)
     io.write_stdout("{summary}\n") catch error { fail LostSummary { error } }
   }
 }

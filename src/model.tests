@@ -245,7 +245,7 @@ fn check_roll(calendar: Calendar, text: Str, step: Step) {
     )
 
     doubts = remarks_in_doubt(month, text, month.minutes(start))
-    expect rolled.lines_to_check == lines_in_doubt(rolled.text, doubts)
+    expect rolled.warning_lines == lines_in_doubt(rolled.text, doubts)
 
     kept = temperatures_from(month, text, month.minutes(start))
     expect temperatures_from(month, rolled.text, 0) == kept

@@ -32,7 +32,8 @@ spec fn is_last_before(groups: [Group], group: Group, at: Int) -> Bool {
 }
 
 // Whether what a remark followed has changed or gone. It stands after `at` of the draft's words.
-pub spec fn could_mislead(draft: Draft, start: Int, at: Int) -> Bool {
+// One that's above the heading follows nothing.
+pub spec fn should_get_warning(draft: Draft, start: Int, at: Int) -> Bool {
   if at == 0 { return false }
   if every group in draft.groups { group.words.from >= at } {
     opening = draft.forecast.opening
@@ -46,10 +47,10 @@ pub spec fn could_mislead(draft: Draft, start: Int, at: Int) -> Bool {
   }
 }
 
-// Whether these are the lines, in the rolled draft, of just the remarks that could mislead.
-pub spec fn are_misleading_lines(lines: [Int], before: Draft, after: Draft, start: Int) -> Bool {
+// Whether these are the lines, in the rolled draft, of just the remarks that should get a warning.
+pub spec fn are_warning_lines(lines: [Int], before: Draft, after: Draft, start: Int) -> Bool {
   (was, now) = (before.layout.remarks(), after.layout.remarks())
-  misleading =
-    range_list(0, was.size).filter(index => could_mislead(before, start, was[index].words_before))
-  was.size == now.size and lines == misleading.map(index => now[index].line_number)
+  warned = range_list(0, was.size)
+    .filter(index => should_get_warning(before, start, was[index].words_before))
+  was.size == now.size and lines == warned.map(index => now[index].line_number)
 }

@@ -1,9 +1,9 @@
 // The rules for remarks: which of them get a draft refused, and which get a warning after a roll.
-import ./draft { Draft, Problem, TemperatureWord, may_follow_rmk }
+import ./draft { Draft, Group, Problem, TemperatureWord, may_follow_rmk }
 import ./layout { Layout, Remark, Word }
 import ./meaning { prevailing }
 import ./reading { is_in_written_order }
-import ./remark_spec { are_misleading_lines, could_mislead, has_hidden_break, hides_a_line_break }
+import ./remark_spec { are_warning_lines, should_get_warning, has_hidden_break, hides_a_line_break }
 import ./times { Time }
 
 // A remark ends with its line. This refuses a draft in which one seems to end sooner, or may have
@@ -50,49 +50,61 @@ fn refuse_if_group_goes_on(remark: Remark, words: [Word]) {
   }
 }
 
-fn needs_checking(
-  draft: Draft,
-  dropped: [TemperatureWord],
-  is_opening_rewritten: Bool,
-  start: Time,
-  at: Size,
-) -> Bool {
-  spec opening = draft.forecast.opening
-  proved require is_in_written_order(draft)
-  proved require dropped == draft.temperature_words.filter(word => word.temperature.time < start)
-  proved require is_opening_rewritten
-    == (prevailing(opening, draft.forecast.changes, start) != opening)
+// Nobody can tell what a remark is about, so it goes with the last change that begins before it, or
+// else with the opening conditions. The changes are in their written order, so this is a binary
+// search. A scan for each remark would take too long in a large draft.
+fn last_change_before(remark: Remark, groups: [Group]) -> read Group? {
+  groups[..groups.partition_point(group => group.words.from < remark.words_before)].last()
+}
 
-  claim result == could_mislead(draft, start, at)
+// A roll of a draft, with what's worked out once for all of its remarks.
+type Roll { draft: read Draft, start: Time, rewrites_opening: Bool, dropped: List<TemperatureWord> }
+  claim is_in_written_order(@draft)
+  claim @rewrites_opening
+    == (prevailing(@draft.forecast.opening, @draft.forecast.changes, @start)
+      != @draft.forecast.opening)
+  claim @dropped == @draft.temperature_words.filter(word => word.temperature.time < @start)
 
-  if at == 0 { return false }
-  group = draft.groups[..draft.groups.partition_point(one => one.words.from < at)].last()
-  temperature = dropped[..dropped.partition_point(one => one.at < at)].last()
-  (from, has_changed) = match group {
-    some(own) => (own.words.from, own.change.has_passed(start))
-    none => (0, is_opening_rewritten)
+// If any dropped temperature is between the word at `from` and the remark, the last one before the
+// remark is. So a binary search for that one is enough.
+fn Roll.drops_temperature_between(self, from: Size, remark: Remark) -> Bool {
+  last = @dropped[..@dropped.partition_point(word => word.at < remark.words_before)].last()
+  last is some(word) and word.at >= from
+}
+
+fn gets_warning(remark: Remark, roll: Roll) -> Bool {
+  claim result == should_get_warning(roll.draft, roll.start, remark.words_before)
+
+  is_above_heading = remark.words_before == 0
+  if is_above_heading { return false }
+  match last_change_before(remark, roll.draft.groups) {
+    some(group) => group.change.has_passed(roll.start)
+      or roll.drops_temperature_between(group.words.from, remark)
+    none => roll.rewrites_opening or roll.drops_temperature_between(0, remark)
   }
-
-  has_changed or (temperature is some(word) and word.at >= from)
 }
 
 // Returns the lines of the rolled draft whose remarks get a warning.
-pub fn lines_to_check(before: Draft, after: Draft, start: Time) -> List<Int> {
+pub fn warning_lines(before: Draft, after: Draft, start: Time) -> List<Int> {
   proved require is_in_written_order(before)
   proved require after.layout.remarks().size == before.layout.remarks().size
   proved require after.forecast.opening
     == prevailing(before.forecast.opening, before.forecast.changes, start)
 
-  claim are_misleading_lines(result, before, after, start)
+  claim are_warning_lines(result, before, after, start)
 
+  roll = Roll {
+    draft: before,
+    start,
+    rewrites_opening: after.forecast.opening != before.forecast.opening,
+    dropped: before.temperature_words.filter(word => word.temperature.has_passed(start)),
+  }
+
+  // The roll keeps every remark in its order, so each has the same index in both drafts.
   (was, now) = (before.layout.remarks(), after.layout.remarks())
-  dropped = before.temperature_words.filter(word => word.temperature.has_passed(start))
-  is_opening_rewritten = after.forecast.opening != before.forecast.opening
   var lines = List<Int>()
-  for index, place in was {
-    if needs_checking(before, dropped, is_opening_rewritten, start, place.words_before) {
-      lines.push(now[index].line_number)
-    }
+  for index, remark in was {
+    if gets_warning(remark, roll) { lines.push(now[index].line_number) }
   }
 
   lines

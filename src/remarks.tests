@@ -3,7 +3,7 @@ import ./roll { roll_text }
 const opening_line = "EGLL 1506/1612 24010KT 9999 SCT030"
 const fog = "FM151000 30030KT 0200 FG"
 
-fn warned(text: Str) -> List<Int> { roll_text(text, :hours_on(6)).lines_to_check }
+fn warned(text: Str) -> List<Int> { roll_text(text, :hours_on(6)).warning_lines }
 
 test "a remark inside a change that's folded in gets a warning, at its new line" {
   text = """
@@ -16,7 +16,7 @@ test "a remark inside a change that's folded in gets a warning, at its new line"
       FM160000 30012KT CAVOK=\n
     """
   rolled = roll_text(text, :hours_on(6))
-  expect rolled.lines_to_check == [3]
+  expect rolled.warning_lines == [3]
   expect rolled.text == """
     # Night shift
     TAF EGLL 150500Z 1512/1612 20015KT 6000 -RA SCT030
@@ -26,7 +26,7 @@ test "a remark inside a change that's folded in gets a warning, at its new line"
     """
 
   // Only the roll that makes the change warns.
-  expect roll_text(rolled.text, :hours_on(1)).lines_to_check == []
+  expect roll_text(rolled.text, :hours_on(1)).warning_lines == []
 }
 
 test "a dropped temperature counts, even past one that's kept and the final =" {
@@ -38,7 +38,7 @@ test "a dropped temperature counts, even past one that's kept and the final =" {
     RMK frost on the stands\n
     """
   rolled = roll_text(text, :hours_on(6))
-  expect rolled.lines_to_check == [4]
+  expect rolled.warning_lines == [4]
   expect rolled.text == text.replace("1506/", "1512/").replace("  TNM02/1507Z\n", "")
 }
 

@@ -8,13 +8,13 @@ import ./meaning {
   all_prevail, are_moved, could_matter, crosses_folded_fm, ends_at, prevailing, says_the_same,
   starts_at, temperatures_from,
 }
-import ./remark_spec { are_misleading_lines, has_no_rmk_in_a_group, hides_a_line_break }
+import ./remark_spec { are_warning_lines, has_no_rmk_in_a_group, hides_a_line_break }
 import ./remarks
 import ./starts { Hours, Start, stands_for }
 import ./times { Stamp, Time, minutes_per_month }
 
-// `lines_to_check` has the number of each line of `text` whose remark gets a warning.
-pub data Rolled { text: Text, summary: Text, lines_to_check: List<Int> }
+// `warning_lines` has the number of each line of `text` whose remark gets a warning.
+pub data Rolled { text: Text, summary: Text, warning_lines: List<Int> }
 
 spec fn suits_every_month(opening: Conditions, draft: Draft, start: Int) -> Bool {
   every days in draft.shortest_month..=31 {
@@ -81,7 +81,7 @@ pub fn roll_text(text: Str, given: Start) -> Rolled {
     every stamp: Stamp {
       if stands_for(given, before, stamp) {
         start = stamp.time(before.validity.start.day)
-        are_misleading_lines(result.lines_to_check, before, after, start)
+        are_warning_lines(result.warning_lines, before, after, start)
       }
     }
   }
@@ -99,8 +99,8 @@ pub fn roll_text(text: Str, given: Start) -> Rolled {
     else panic("the rewritten draft doesn't say what was worked out")
   prove is_rolled(draft, written, start)
 
-  lines_to_check = remarks.lines_to_check(draft, written, start)
-  Rolled { text: new_text, summary: summary(draft, start, stamp), lines_to_check }
+  warning_lines = remarks.warning_lines(draft, written, start)
+  Rolled { text: new_text, summary: summary(draft, start, stamp), warning_lines }
 }
 
 // A roll by hours gives the same draft and summary as typing the day and hour that they come to.
