@@ -1,27 +1,27 @@
 // Does to an ambiguous draft what its refusal says, as a forecaster would, and rolls it again.
 import ./draft { Problem }
 import ./roll { roll_text }
-import ./samples { Drawn, Reading, Sample, Step }
+import ./samples { DrawnChange, DrawnTemperature, Sample, Step }
 
-fn on_one_line(readings: [Reading]) -> List<Reading> {
-  readings.map(reading => Reading { ..reading, gap: :space })
+fn on_one_line(temperatures: [DrawnTemperature]) -> List<DrawnTemperature> {
+  temperatures.map(temperature => DrawnTemperature { ..temperature, gap: :space })
 }
 
 // The heading and the opening conditions are on the first line, and each change on one of its own,
 // with the temperatures that follow it.
 fn lines_of(sample: Sample) -> List<Text> {
-  changes = sample.changes.map(change => Drawn {
+  changes = sample.changes.map(change => DrawnChange {
     ..change,
     gaps: [:new_line],
-    readings: on_one_line(change.readings),
+    temperatures: on_one_line(change.temperatures),
   })
 
-  opening_readings = on_one_line(sample.opening_readings)
+  opening_temperatures = on_one_line(sample.opening_temperatures)
   plain = Sample {
     ..sample,
     heading: :bare,
     opening_gaps: [],
-    opening_readings,
+    opening_temperatures,
     changes,
     ending: :bare,
   }

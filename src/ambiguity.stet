@@ -1,7 +1,7 @@
 // Refuses a roll that would settle something that the draft leaves open.
 import ./codes { Element }
 import ./conditions { Conditions }
-import ./draft { Draft, Group, Problem, as_written, fit_month }
+import ./draft { Draft, ChangeGroup, Problem, as_written, fit_month }
 import ./forecast { Change }
 import ./meaning {
   all_prevail, could_matter, crosses_folded_fm, decides, ends_at, has_set, is_fm_by, starts_at,
@@ -15,7 +15,7 @@ fn is_folded_fm(change: Change, start: Time) -> Bool {
 // Some read an FM as cutting short the periods written above it, and some don't. Folding the FM in
 // would settle that for them, unless the period makes no difference from `start` on.
 pub fn refuse_if_fm_is_crossed(draft: Draft, start: Time) {
-  spec written = as_written(draft.groups)
+  spec written = as_written(draft.change_groups)
   proved require is_permutation(draft.forecast.changes, written)
 
   claim fails == any at in 0..written.size {
@@ -39,9 +39,9 @@ pub fn refuse_if_fm_is_crossed(draft: Draft, start: Time) {
 
   prove written.has(last_fm)
 
-  // The line and time of the latest FM that's folded in, among the groups below the current one.
+  // The line and time of the latest FM that's folded in, among the changes below the current one.
   var fm_line = 0, fm_time = 0
-  for at, group in reverse draft.groups {
+  for at, group in reverse draft.change_groups {
     invariant every below in at..written.size {
       if is_fm_by(written[below], start) { starts_at(written[below]) <= fm_time }
     }
@@ -71,22 +71,27 @@ pub fn refuse_if_fm_is_crossed(draft: Draft, start: Time) {
   }
 }
 
-// Returns the position of the group that has set the element last, as of `start`.
-fn last_to_set(groups: [Group], element: Element, start: Time, month_length: MonthLength) -> Size? {
-  proved require fit_month(groups, month_length)
+// Returns the position of the change that has set the element last, as of `start`.
+fn find_deciding_change(
+  change_groups: [ChangeGroup],
+  element: Element,
+  start: Time,
+  month_length: MonthLength,
+) -> Size? {
+  proved require fit_month(change_groups, month_length)
 
   claim match result {
-    some(at) => decides(as_written(groups), at, element, start, month_length)
-    none => every group in groups { not has_set(group.change, element, start) }
+    some(at) => decides(as_written(change_groups), at, element, start, month_length)
+    none => every group in change_groups { not has_set(group.change, element, start) }
   }
 
   var last: Size? = none, last_rank = 0
-  for at, group in groups {
+  for at, group in change_groups {
     invariant match last {
-      some(found) => decides(as_written(groups)[..at], found, element, start, month_length)
-        and last_rank == groups[found].change.rank(month_length)
+      some(found) => decides(as_written(change_groups)[..at], found, element, start, month_length)
+        and last_rank == change_groups[found].change.rank(month_length)
       none => last_rank == 0
-        and every seen in groups[..at] { not has_set(seen.change, element, start) }
+        and every seen in change_groups[..at] { not has_set(seen.change, element, start) }
     }
 
     change = group.change
@@ -104,8 +109,8 @@ fn last_to_set(groups: [Group], element: Element, start: Time, month_length: Mon
 // Changes that end at 3024 and at 0100 are tied if the month has 30 days, and a day apart if it has
 // 31. `opening` is the new opening line for a long month, and has to suit the shortest one too.
 pub fn refuse_if_month_matters(draft: Draft, start: Time, opening: Conditions) {
-  spec written = as_written(draft.groups)
-  proved require fit_month(draft.groups, draft.shortest_month)
+  spec written = as_written(draft.change_groups)
+  proved require fit_month(draft.change_groups, draft.shortest_month)
   proved require all_prevail(opening, draft.forecast.opening, written, start, 31)
 
   // It's refused just when that line is wrong for some month that the draft could be in.
@@ -114,17 +119,18 @@ pub fn refuse_if_month_matters(draft: Draft, start: Time, opening: Conditions) {
   }
 
   // This saves a search for each element, in all but a few drafts.
-  if not draft.groups.any(group => group.change.end() == minutes_per_month) { return }
+  if not draft.change_groups.any(group => group.change.end() == minutes_per_month) { return }
 
   days = draft.shortest_month
   for element in Element.all {
-    at = last_to_set(draft.groups, element, start, days) else continue
-    if draft.groups[at].change.lasting(element) == opening.get(element) { continue }
+    at = find_deciding_change(draft.change_groups, element, start, days) else continue
+    if draft.change_groups[at].change.lasting(element) == opening.get(element) { continue }
 
-    rival = last_to_set(draft.groups, element, start, 31) else panic("a change has set the element")
+    rival = find_deciding_change(draft.change_groups, element, start, 31)
+      else panic("a change has set the element")
     fail Problem {
-      line_number: draft.groups[at].line_number,
-      message: "whether this {element.label} or the one on line {draft.groups[rival].line_number}"
+      line_number: draft.change_groups[at].line_number,
+      message: "whether this {element.label} or the one on line {draft.change_groups[rival].line_number}"
         + " prevails depends on the month; end this change at 0100 if it has {days} days,"
         + " or else at {days + 1}00",
     }

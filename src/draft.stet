@@ -1,4 +1,5 @@
-// Reads a draft, and keeps track of which of its words say what.
+// Reads a draft, and keeps track of which of its words say what. A draft is a run of groups: first
+// the heading with the opening conditions, and then one for each change and each temperature.
 import ./codes
 import ./conditions { Conditions, Elements, Mistake }
 import ./forecast { Change, Forecast }
@@ -21,7 +22,7 @@ pub data Problem { line_number: Int, message: Text }
 pub data PeriodWord { at: Size, start: Stamp, end: Stamp }
 
 // A change as it's written. An FM has no period.
-pub data Group { change: Change, line_number: Int, words: Span, period: PeriodWord? }
+pub data ChangeGroup { change: Change, line_number: Int, words: Span, period: PeriodWord? }
 
 // A temperature, and its position in the draft's words.
 pub data TemperatureWord { at: Size, temperature: Temperature }
@@ -32,7 +33,7 @@ pub data Draft {
   station: Text,
   validity: PeriodWord,
   opening_words: Span,
-  groups: List<Group>,
+  change_groups: List<ChangeGroup>,
   temperature_words: List<TemperatureWord>,
   forecast: Forecast,
   shortest_month: MonthLength,
@@ -42,10 +43,12 @@ pub data Draft {
 type Reader { words: [Word], at: Size = 0, shortest_month: MonthLength = 28 }
   claim @at <= @words.size
 
-pub spec fn as_written(groups: [Group]) -> [Change] { groups.map(group => group.change) }
+pub spec fn as_written(change_groups: [ChangeGroup]) -> [Change] {
+  change_groups.map(group => group.change)
+}
 
-pub spec fn fit_month(groups: [Group], days: Int) -> Bool {
-  every group in groups { not is_in_gap(ends_at(group.change), days) }
+pub spec fn fit_month(change_groups: [ChangeGroup], days: Int) -> Bool {
+  every group in change_groups { not is_in_gap(ends_at(group.change), days) }
 }
 
 pub fn read_draft(text: Str) -> Draft {
@@ -65,21 +68,23 @@ pub fn read_draft(text: Str) -> Draft {
   claim if succeeds {
     days = result.shortest_month
     has_month_of(
-      result.layout.words, result.validity, result.groups, result.temperature_words, days,
+      result.layout.words, result.validity, result.change_groups, result.temperature_words, days,
     )
       and has_all_days(
-        result.layout.words, result.validity, result.groups, result.temperature_words, days,
+        result.layout.words, result.validity, result.change_groups, result.temperature_words, days,
       )
-      and fit_month(result.groups, days)
+      and fit_month(result.change_groups, days)
       and (every one in result.forecast.temperatures {
         falls_within(one, result.forecast.validity, days)
       })
-      and every group in result.groups { lies_within(group.change, result.forecast.validity, days) }
+      and every group in result.change_groups {
+        lies_within(group.change, result.forecast.validity, days)
+      }
   }
 
-  // The forecast has the groups' changes, and says what they do.
+  // The forecast has the changes that are written, and says what they do.
   claim if succeeds {
-    is_permutation(result.forecast.changes, as_written(result.groups))
+    is_permutation(result.forecast.changes, as_written(result.change_groups))
   }
 
   claim if succeeds {
@@ -87,7 +92,7 @@ pub fn read_draft(text: Str) -> Draft {
       all_prevail(
         prevailing(result.forecast.opening, result.forecast.changes, time),
         result.forecast.opening,
-        as_written(result.groups),
+        as_written(result.change_groups),
         time,
         31,
       )
@@ -108,29 +113,31 @@ pub fn read_draft(text: Str) -> Draft {
 
   // The heading, the validity and the opening conditions make one unbroken group.
   prove opening_words.from == validity_word.at + 1
-  prove go_on(layout.words, 1, opening_words.to)
-  var groups = List<Group>(), temperature_words = List<TemperatureWord>()
+  prove all_continue_group(layout.words, 1, opening_words.to)
+  var change_groups = List<ChangeGroup>(), temperature_words = List<TemperatureWord>()
   while not reader.is_at_end() {
-    invariant fit_month(groups, reader.shortest_month)
+    invariant fit_month(change_groups, reader.shortest_month)
       and not is_in_gap(validity.end, reader.shortest_month)
     invariant has_month_of(
-      layout.words, validity_word, groups, temperature_words, reader.shortest_month,
+      layout.words, validity_word, change_groups, temperature_words, reader.shortest_month,
     )
     invariant has_all_days(
-      layout.words, validity_word, groups, temperature_words, reader.shortest_month,
+      layout.words, validity_word, change_groups, temperature_words, reader.shortest_month,
     )
-    invariant every group in groups { is_read_from(layout.words, first_day, group) }
-    invariant follow_on(layout.words, groups, opening_words.to, reader.at)
+    invariant every group in change_groups { is_read_from(layout.words, first_day, group) }
+    invariant follow_on(layout.words, change_groups, opening_words.to, reader.at)
     invariant every word in temperature_words { is_temperature_from(layout.words, first_day, word) }
     invariant finds_all(layout.words, reader.at, temperature_words)
 
     // Only a group's first word may follow an RMK remark, so none was inside a group.
-    invariant every group in groups { go_on(layout.words, group.words.from + 1, group.words.to) }
+    invariant every group in change_groups {
+      all_continue_group(layout.words, group.words.from + 1, group.words.to)
+    }
 
     if temperatures.has_keyword(reader.next_word()) {
       temperature_words.push(reader.temperature(first_day))
     } else {
-      groups.push(reader.group(first_day))
+      change_groups.push(reader.change_group(first_day))
     }
   }
 
@@ -139,8 +146,8 @@ pub fn read_draft(text: Str) -> Draft {
   }
 
   // This has to wait until every day is read, since any of them can show that the month is longer.
-  for at, group in groups {
-    invariant every checked in groups[..at] {
+  for at, group in change_groups {
+    invariant every checked in change_groups[..at] {
       lies_within(checked.change, validity, reader.shortest_month)
     }
 
@@ -153,7 +160,7 @@ pub fn read_draft(text: Str) -> Draft {
     }
   }
 
-  changes = groups.map(group => group.change)
+  changes = change_groups.map(group => group.change)
   forecast =
     Forecast.new(validity, opening, changes, temperature_words.map(word => word.temperature))
   Draft {
@@ -161,27 +168,31 @@ pub fn read_draft(text: Str) -> Draft {
     station,
     validity: validity_word,
     opening_words,
-    groups,
+    change_groups,
     temperature_words,
     forecast,
     shortest_month: reader.shortest_month,
   }
 }
 
-// Whether this word begins the forecast or a change, or is a temperature or the final =. A word
-// such as PROBABLY isn't, though `starts_group` takes it for a mistyped keyword.
-pub fn may_follow_rmk(words: [Word], at: Size) -> Bool {
+// Whether this word really begins the forecast or a change, or is a temperature.
+fn begins_group(words: [Word], at: Size) -> Bool {
   if at == 0 { return true }
   word = words[at].text
-  if word == end_sign { return at == words.size - 1 }
   if word is "TEMPO" | "INTER" { return not codes.fits(words[at - 1].text, "PROB##") }
   if temperatures.stamp_of(word) is not none { return true }
   word == "BECMG" or codes.fits(word, "PROB##") or codes.fits(word, "FM######")
 }
 
+// Any other word goes on with the group before it, apart from the final =.
+pub fn continues_group(words: [Word], at: Size) -> Bool {
+  is_final_sign = at == words.size - 1 and words[at].text == end_sign
+  not is_final_sign and not begins_group(words, at)
+}
+
 // Whether the words from one position up to another all go on with a group that has begun.
-spec fn go_on(words: [Word], from: Int, to: Int) -> Bool {
-  0 <= from and to <= words.size and every at in from..to { not may_follow_rmk(words, at) }
+spec fn all_continue_group(words: [Word], from: Int, to: Int) -> Bool {
+  0 <= from and to <= words.size and every at in from..to { continues_group(words, at) }
 }
 
 // This is empty after the last word.
@@ -242,7 +253,7 @@ fn Reader.station(edit self) -> Text {
   proved require @at == 0
 
   claim @words == old @words and @shortest_month == old @shortest_month
-  claim if succeeds { @at > 0 and go_on(@words, 1, @at) }
+  claim if succeeds { @at > 0 and all_continue_group(@words, 1, @at) }
 
   _ = @accept("TAF")
   _ = @accept("AMD") or @accept("COR")
@@ -260,7 +271,7 @@ fn Reader.period_word(edit self) -> PeriodWord {
       and times.parse_period(@words[result.at].text) == (result.start, result.end)
   }
 
-  claim if succeeds and old @at > 0 { go_on(@words, old @at, @at) }
+  claim if succeeds and old @at > 0 { all_continue_group(@words, old @at, @at) }
 
   (start, end) = times.parse_period(@next_word()) else fail @expected("a period such as 3018/0106")
   @shortest_month = max(@shortest_month, max(start.day, end.day))
@@ -278,7 +289,8 @@ fn Reader.period(self, word: PeriodWord, first_day: Day) -> Period {
   Period { start, end }
 }
 
-fn starts_group(word: Str) -> Bool {
+// The reader stops at a word such as PROBABLY too, so that it's reported as a mistyped keyword.
+fn looks_like_keyword(word: Str) -> Bool {
   word is "BECMG" | "TEMPO" | "INTER"
     or word.starts_with("PROB")
     or word.starts_with("FM")
@@ -288,10 +300,10 @@ fn starts_group(word: Str) -> Bool {
 // Reads the rest of a group.
 fn Reader.elements(edit self) -> Elements {
   claim if succeeds { spell_out(@words, old @at, @at, result) }
-  claim if succeeds and old @at > 0 { go_on(@words, old @at, @at) }
+  claim if succeeds and old @at > 0 { all_continue_group(@words, old @at, @at) }
 
   var elements = Elements {}
-  while not @is_at_end() and not starts_group(@next_word()) {
+  while not @is_at_end() and not looks_like_keyword(@next_word()) {
     elements.add(@next_word()) catch mistake { fail @mistake(@at, mistake) }
     @at += 1
   }
@@ -305,21 +317,21 @@ fn Reader.elements(edit self) -> Elements {
 
 fn Reader.conditions(edit self) -> Conditions {
   claim if succeeds { spell_out_whole(@words, old @at, @at, result) }
-  claim if succeeds and old @at > 0 { go_on(@words, old @at, @at) }
+  claim if succeeds and old @at > 0 { all_continue_group(@words, old @at, @at) }
 
   from = @at
   elements = @elements()
   elements.complete() catch mistake { fail @unfinished(@mistake(from, mistake)) }
 }
 
-fn Reader.group(edit self, first_day: Day) -> Group {
+fn Reader.change_group(edit self, first_day: Day) -> ChangeGroup {
   claim if succeeds {
     is_read_from(@words, first_day, result)
       and result.words.from == old @at
       and result.words.to == @at
   }
 
-  claim if succeeds { go_on(@words, old @at + 1, @at) }
+  claim if succeeds { all_continue_group(@words, old @at + 1, @at) }
   claim @shortest_month >= old @shortest_month
   claim if succeeds {
     @shortest_month == old @shortest_month or names_day(@words, result, @shortest_month)
@@ -335,10 +347,15 @@ fn Reader.group(edit self, first_day: Day) -> Group {
     @change_with_period(first_day)
   }
 
-  Group { change, line_number: @words[from].line_number, words: Span { from, to: @at }, period }
+  ChangeGroup {
+    change,
+    line_number: @words[from].line_number,
+    words: Span { from, to: @at },
+    period,
+  }
 }
 
-fn Reader.refuse_if_outside(self, group: Group, validity: Period) {
+fn Reader.refuse_if_outside(self, group: ChangeGroup, validity: Period) {
   is_within = match group.change {
     :replacement(time, _) => validity.has(time)
     :gradual(period, _) | :spell(period, _, _) => validity.covers(period, @shortest_month)
@@ -362,7 +379,7 @@ fn Reader.temperature(edit self, first_day: Day) -> TemperatureWord {
   stamp = temperatures.stamp_of(word) else fail @expected("a temperature such as TX14/1515Z")
   @shortest_month = max(@shortest_month, stamp.day)
   @at += 1
-  if not @is_at_end() and not starts_group(@next_word()) {
+  if not @is_at_end() and not looks_like_keyword(@next_word()) {
     fail @expected("a temperature, a change or the final = after {word}")
   }
 

@@ -1,4 +1,4 @@
-import ./samples { Calendar, Drawn, Sample, Whole }
+import ./samples { Calendar, DrawnChange, Sample, Whole }
 
 const heading = "TAF EGLL 301700Z 3018/0124 24010KT 9999 SCT030\n"
 
@@ -22,7 +22,7 @@ test "every kind of change is read, across a month's end" {
   expect draft.station == "EGLL"
   expect draft.forecast.validity == Period { start: hour(30, 18), end: hour(32, 24) }
   expect draft.forecast.opening.text() == "24010KT 9999 SCT030"
-  expect draft.groups.map(group => group.line_number) == [2, 3, 5]
+  expect draft.change_groups.map(group => group.line_number) == [2, 3, 5]
 
   [gradual, spell, replacement] = draft.forecast.changes else panic("expected three changes")
   expect gradual
@@ -133,7 +133,7 @@ fn time_of(calendar: Calendar, step: Int, uses_hour_24: Bool = false) -> times.T
   hour(if day < calendar.first_day() { day + 31 } else { day }, digits % 100)
 }
 
-fn change_of(drawn: Drawn, calendar: Calendar) -> Change {
+fn change_of(drawn: DrawnChange, calendar: Calendar) -> Change {
   start = time_of(calendar, drawn.first_step())
   period = Period { start, end: time_of(calendar, drawn.end_step(), drawn.uses_hour_24) }
   match drawn.kind {
@@ -152,10 +152,10 @@ test "a draft is read as exactly what it was written from" (sample: Sample) {
   expect draft.forecast.validity
     == Period { start: time_of(calendar, 0), end: time_of(calendar, samples.steps_valid) }
   expect draft.forecast.opening == conditions_of(sample.opening)
-  expect draft.groups.map(group => group.change)
+  expect draft.change_groups.map(group => group.change)
     == sample.changes.map(drawn => change_of(drawn, calendar))
-  expect draft.forecast.temperatures == sample.readings().map(reading => {
-    Temperature { word: reading.word(calendar), time: time_of(calendar, reading.step) }
+  expect draft.forecast.temperatures == sample.temperatures().map(temperature => {
+    Temperature { word: temperature.word(calendar), time: time_of(calendar, temperature.step) }
   })
 
   expect draft.layout.remark_texts().map(remark => "{remark}") == written.remarks

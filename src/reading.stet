@@ -3,7 +3,7 @@
 // tested.
 import ./codes { Element }
 import ./conditions { Conditions, Elements }
-import ./draft { Draft, Group, PeriodWord, TemperatureWord }
+import ./draft { Draft, ChangeGroup, PeriodWord, TemperatureWord }
 import ./layout { Layout, Word }
 import ./temperatures { stamp_of }
 import ./times { Day, Period }
@@ -96,7 +96,7 @@ pub spec fn is_kind_from(words: [Word], from: Int, to: Int, kind: Str) -> Bool {
 }
 
 // Whether the group's words, all of them, give its change's kind, times and elements.
-pub spec fn is_read_from(words: [Word], first_day: Day, group: Group) -> Bool {
+pub spec fn is_read_from(words: [Word], first_day: Day, group: ChangeGroup) -> Bool {
   (from, to) = (group.words.from, group.words.to)
   if not (from < to <= words.size) { return false }
   keyword = words[from].text
@@ -122,12 +122,12 @@ spec fn are_temperatures(words: [Word], from: Int, to: Int) -> Bool {
 }
 
 // Whether there are only temperatures between one change and the next, so that no word is skipped.
-pub spec fn follow_on(words: [Word], groups: [Group], from: Int, to: Int) -> Bool {
-  last = groups.last() else return are_temperatures(words, from, to)
-  are_temperatures(words, from, groups[0].words.from)
+pub spec fn follow_on(words: [Word], change_groups: [ChangeGroup], from: Int, to: Int) -> Bool {
+  last = change_groups.last() else return are_temperatures(words, from, to)
+  are_temperatures(words, from, change_groups[0].words.from)
     and are_temperatures(words, last.words.to, to)
-    and every at in 1..groups.size {
-      are_temperatures(words, groups[at - 1].words.to, groups[at].words.from)
+    and every at in 1..change_groups.size {
+      are_temperatures(words, change_groups[at - 1].words.to, change_groups[at].words.from)
     }
 }
 
@@ -164,17 +164,19 @@ pub spec fn is_read_rightly(draft: Draft) -> Bool {
   is_period_from(words, draft.validity, first_day, draft.forecast.validity)
     and opening.from == draft.validity.at + 1
     and spell_out_whole(words, opening.from, opening.to, draft.forecast.opening)
-    and (every group in draft.groups { is_read_from(words, first_day, group) })
-    and (follow_on(words, draft.groups, opening.to, words.size)
+    and (every group in draft.change_groups { is_read_from(words, first_day, group) })
+    and (follow_on(words, draft.change_groups, opening.to, words.size)
       or (words[words.size - 1].text == "="
-        and follow_on(words, draft.groups, opening.to, words.size - 1)))
+        and follow_on(words, draft.change_groups, opening.to, words.size - 1)))
 }
 
 // Whether the draft lists its changes, and its temperatures, in the order in which they're written.
 pub spec fn is_in_written_order(draft: Draft) -> Bool {
-  (groups, found) = (draft.groups, draft.temperature_words)
-  (every lower in 0..groups.size {
-    every upper in 0..lower { groups[upper].words.from < groups[lower].words.from }
+  (change_groups, found) = (draft.change_groups, draft.temperature_words)
+  (every lower in 0..change_groups.size {
+    every upper in 0..lower {
+      change_groups[upper].words.from < change_groups[lower].words.from
+    }
   })
     and every lower in 0..found.size {
       every upper in 0..lower { found[upper].at < found[lower].at }
@@ -183,7 +185,7 @@ pub spec fn is_in_written_order(draft: Draft) -> Bool {
 
 spec fn has_day(word: PeriodWord, day: Int) -> Bool { word.start.day == day or word.end.day == day }
 
-pub spec fn names_day(words: [Word], group: Group, day: Int) -> Bool {
+pub spec fn names_day(words: [Word], group: ChangeGroup, day: Int) -> Bool {
   if group.period is some(word) { return has_day(word, day) }
   group.words.from < words.size
     and times.parse_with_minutes(words[group.words.from].text.trim_prefix("FM")) is some(stamp)
@@ -196,17 +198,17 @@ pub spec fn day_of(word: TemperatureWord) -> Int { stamp_of(word.temperature.wor
 pub spec fn has_month_of(
   words: [Word],
   validity: PeriodWord,
-  groups: [Group],
+  change_groups: [ChangeGroup],
   found: [TemperatureWord],
   days: Int,
 ) -> Bool {
   days == 28
     or has_day(validity, days)
-    or (any group in groups { names_day(words, group, days) })
+    or (any group in change_groups { names_day(words, group, days) })
     or any word in found { day_of(word) == days }
 }
 
-pub spec fn names_no_day_after(words: [Word], group: Group, days: Int) -> Bool {
+pub spec fn names_no_day_after(words: [Word], group: ChangeGroup, days: Int) -> Bool {
   every day in days + 1..=31 { not names_day(words, group, day) }
 }
 
@@ -214,12 +216,12 @@ pub spec fn names_no_day_after(words: [Word], group: Group, days: Int) -> Bool {
 pub spec fn has_all_days(
   words: [Word],
   validity: PeriodWord,
-  groups: [Group],
+  change_groups: [ChangeGroup],
   found: [TemperatureWord],
   days: Int,
 ) -> Bool {
   validity.start.day <= days
     and validity.end.day <= days
     and (every word in found { day_of(word) <= days })
-    and every group in groups { names_no_day_after(words, group, days) }
+    and every group in change_groups { names_no_day_after(words, group, days) }
 }

@@ -1,6 +1,6 @@
 // What the rules for remarks ask. The claims on src/remarks.stet are stated in these terms, which
 // call none of its code.
-import ./draft { Draft, Group }
+import ./draft { Draft, ChangeGroup }
 import ./layout { Layout }
 import ./meaning { ends_at, prevailing }
 
@@ -8,7 +8,7 @@ import ./meaning { ends_at, prevailing }
 // count as one.
 pub spec fn has_no_rmk_in_a_group(draft: Draft) -> Bool {
   (every at in 1..draft.opening_words.to { not draft.layout.has_rmk_before(at) })
-    and every group in draft.groups {
+    and every group in draft.change_groups {
       every at in group.words.from + 1..group.words.to { not draft.layout.has_rmk_before(at) }
     }
 }
@@ -27,22 +27,23 @@ spec fn drops_temperature(draft: Draft, start: Int, from: Int, to: Int) -> Bool 
   any word in draft.temperature_words { from <= word.at < to and word.temperature.time < start }
 }
 
-spec fn is_last_before(groups: [Group], group: Group, at: Int) -> Bool {
-  group.words.from < at and not any other in groups { group.words.from < other.words.from < at }
+spec fn is_last_before(change_groups: [ChangeGroup], group: ChangeGroup, at: Int) -> Bool {
+  group.words.from < at
+    and not any other in change_groups { group.words.from < other.words.from < at }
 }
 
 // Whether what a remark followed has changed or gone. It stands after `at` of the draft's words.
 // One that's above the heading follows nothing.
 pub spec fn should_get_warning(draft: Draft, start: Int, at: Int) -> Bool {
   if at == 0 { return false }
-  if every group in draft.groups { group.words.from >= at } {
+  if every group in draft.change_groups { group.words.from >= at } {
     opening = draft.forecast.opening
     return prevailing(opening, draft.forecast.changes, start) != opening
       or drops_temperature(draft, start, 0, at)
   }
 
-  any group in draft.groups {
-    is_last_before(draft.groups, group, at)
+  any group in draft.change_groups {
+    is_last_before(draft.change_groups, group, at)
       and (ends_at(group.change) <= start or drops_temperature(draft, start, group.words.from, at))
   }
 }

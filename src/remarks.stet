@@ -1,5 +1,5 @@
 // The rules for remarks: which of them get a draft refused, and which get a warning after a roll.
-import ./draft { Draft, Group, Problem, TemperatureWord, may_follow_rmk }
+import ./draft { Draft, ChangeGroup, Problem, TemperatureWord, continues_group }
 import ./layout { Layout, Remark, Word }
 import ./meaning { prevailing }
 import ./reading { is_in_written_order }
@@ -12,7 +12,7 @@ import ./times { Time }
 pub fn refuse_if_end_is_unclear(layout: Layout) {
   claim succeeds
     == (not hides_a_line_break(layout) and every at in 0..layout.words.size {
-      if layout.has_rmk_before(at) { may_follow_rmk(layout.words, at) }
+      if layout.has_rmk_before(at) { not continues_group(layout.words, at) }
     })
 
   // A hidden line break can cause any other mistake, so it's reported first, wherever it is.
@@ -41,7 +41,7 @@ fn refuse_if_line_break_is_hidden(remark: Remark) {
 // The line below an RMK remark may be the rest of that remark, and so can't be trusted as weather.
 fn refuse_if_group_goes_on(remark: Remark, words: [Word]) {
   next = remark.words_before
-  if remark.text.starts_with("RMK") and next < words.size and not may_follow_rmk(words, next) {
+  if remark.text.starts_with("RMK") and next < words.size and continues_group(words, next) {
     fail Problem {
       line_number: words[next].line_number,
       message: "\"{words[next].text}\" goes on below an RMK remark; begin this line with RMK if it's"
@@ -53,8 +53,10 @@ fn refuse_if_group_goes_on(remark: Remark, words: [Word]) {
 // Nobody can tell what a remark is about, so it goes with the last change that begins before it, or
 // else with the opening conditions. The changes are in their written order, so this is a binary
 // search. A scan for each remark would take too long in a large draft.
-fn last_change_before(remark: Remark, groups: [Group]) -> read Group? {
-  groups[..groups.partition_point(group => group.words.from < remark.words_before)].last()
+fn last_change_before(remark: Remark, change_groups: [ChangeGroup]) -> read ChangeGroup? {
+  change_groups[
+    ..change_groups.partition_point(group => group.words.from < remark.words_before)
+  ].last()
 }
 
 // A roll of a draft, with what's worked out once for all of its remarks.
@@ -77,7 +79,7 @@ fn gets_warning(remark: Remark, roll: Roll) -> Bool {
 
   is_above_heading = remark.words_before == 0
   if is_above_heading { return false }
-  match last_change_before(remark, roll.draft.groups) {
+  match last_change_before(remark, roll.draft.change_groups) {
     some(group) => group.change.has_passed(roll.start)
       or roll.drops_temperature_between(group.words.from, remark)
     none => roll.rewrites_opening or roll.drops_temperature_between(0, remark)

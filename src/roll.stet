@@ -18,13 +18,13 @@ pub data Rolled { text: Text, summary: Text, warning_lines: List<Int> }
 
 spec fn suits_every_month(opening: Conditions, draft: Draft, start: Int) -> Bool {
   every days in draft.shortest_month..=31 {
-    all_prevail(opening, draft.forecast.opening, as_written(draft.groups), start, days)
+    all_prevail(opening, draft.forecast.opening, as_written(draft.change_groups), start, days)
   }
 }
 
 spec fn can_be_rolled(draft: Draft, start: Int) -> Bool {
   Forecast { validity, opening, changes, temperatures: _ } = draft.forecast
-  written = as_written(draft.groups)
+  written = as_written(draft.change_groups)
   validity.start <= start < validity.end
     and suits_every_month(prevailing(opening, changes, start), draft, start)
     and not any at in 0..written.size {
@@ -138,7 +138,7 @@ fn rewrite(draft: Draft, rolled: Forecast, stamp: Stamp) -> Text {
     wording.replace(draft.opening_words, rolled.opening.text())
   }
 
-  for group in draft.groups {
+  for group in draft.change_groups {
     if group.change.has_passed(start) {
       wording.remove(group.words)
     } else if group.change.start() < start and group.period is some(period) {

@@ -134,15 +134,15 @@ pub table Extreme | text: Str {
 }
 
 // A temperature, with the gap that comes before it.
-pub data Reading { extreme: Extreme, step: StepOrEnd, gap: Gap }
+pub data DrawnTemperature { extreme: Extreme, step: StepOrEnd, gap: Gap }
 
-pub fn Reading.word(self, calendar: Calendar) -> Text {
+pub fn DrawnTemperature.word(self, calendar: Calendar) -> Text {
   "{@extreme.text}/{calendar.start_text(@step)}Z"
 }
 
 // `gaps` come before a group's words in turn, so it can wrap anywhere. Once they run out, it's
 // spaces.
-pub data Drawn {
+pub data DrawnChange {
   kind: Kind,
   steps: (Step, Step),
   uses_hour_24: Bool,
@@ -150,14 +150,14 @@ pub data Drawn {
   whole: Whole,
   part: Part,
   gaps: List<Gap>,
-  readings: List<Reading>,
+  temperatures: List<DrawnTemperature>,
 }
 
-pub fn Drawn.first_step(self) -> Int { min(@steps.0, @steps.1) }
+pub fn DrawnChange.first_step(self) -> Int { min(@steps.0, @steps.1) }
 
-pub fn Drawn.end_step(self) -> Int { max(@steps.0, @steps.1) + 1 }
+pub fn DrawnChange.end_step(self) -> Int { max(@steps.0, @steps.1) + 1 }
 
-fn Drawn.words(self, calendar: Calendar) -> Text {
+fn DrawnChange.words(self, calendar: Calendar) -> Text {
   start = calendar.start_text(@first_step())
   if @kind is :from {
     return "FM{start}{if @half_past { "30" } else { "00" }} {@whole.text}"
@@ -171,13 +171,13 @@ pub data Sample {
   heading: Heading,
   opening: Whole,
   opening_gaps: List<Gap>,
-  opening_readings: List<Reading>,
-  changes: List<Drawn>,
+  opening_temperatures: List<DrawnTemperature>,
+  changes: List<DrawnChange>,
   ending: Ending,
 }
 
-pub fn Sample.readings(self) -> List<Reading> {
-  @opening_readings + @changes.flat_map(change => change.readings)
+pub fn Sample.temperatures(self) -> List<DrawnTemperature> {
+  @opening_temperatures + @changes.flat_map(change => change.temperatures)
 }
 
 // A word with which a group goes on below an RMK remark.
@@ -214,9 +214,9 @@ fn Written.add_group(edit self, words: Str, gaps: [Gap], has_begun: Bool, moves_
   for gap in moved { @add(gap.text, gap.remark) }
 }
 
-fn Written.add_readings(edit self, readings: [Reading], calendar: Calendar) {
-  for reading in readings {
-    @add(reading.gap.text + reading.word(calendar), reading.gap.remark)
+fn Written.add_temperatures(edit self, temperatures: [DrawnTemperature], calendar: Calendar) {
+  for temperature in temperatures {
+    @add(temperature.gap.text + temperature.word(calendar), temperature.gap.remark)
   }
 }
 
@@ -226,10 +226,10 @@ pub fn Sample.written(self, moves_rmk: Bool = true) -> Written {
   written.add(@heading.text, @heading.remark)
   validity = "{@calendar.start_text(0)}/{@calendar.end_text(steps_valid)}"
   written.add_group("{validity} {@opening.text}", @opening_gaps, has_begun: true, moves_rmk)
-  written.add_readings(@opening_readings, @calendar)
+  written.add_temperatures(@opening_temperatures, @calendar)
   for change in @changes {
     written.add_group(change.words(@calendar), change.gaps, has_begun: false, moves_rmk)
-    written.add_readings(change.readings, @calendar)
+    written.add_temperatures(change.temperatures, @calendar)
   }
 
   written.add(@ending.text, @ending.remark)
