@@ -4,11 +4,11 @@ import ./codes
 import ./conditions { Conditions, Elements, Mistake }
 import ./forecast { Change, Forecast }
 import ./layout { Layout, Span, Word, end_sign }
-import ./meaning { all_prevail, ends_at, falls_within, lies_within, prevailing }
+import ./meaning { ends_at, falls_within, lies_within }
 import ./reading {
-  day_of, finds_all, follow_on, has_all_days, has_its_temperatures, has_month_of, is_kind_from,
-  is_read_from, is_read_rightly, is_temperature_from, names_day, names_no_day_after, spell_out,
-  spell_out_whole,
+  day_of, finds_all, follow_on, has_its_changes, has_its_temperatures, is_kind_from, is_read_from,
+  is_read_rightly, is_shortest_month, is_temperature_from, keeps_within_validity, names_day,
+  names_no_day_after, spell_out, spell_out_whole,
 }
 import ./remark_spec { has_no_rmk_in_a_group, hides_a_line_break }
 import ./remarks
@@ -39,6 +39,18 @@ pub data Draft {
   shortest_month: MonthLength,
 }
 
+// The first group. `words` are those of its conditions.
+data OpeningGroup {
+  station: Text,
+  validity_word: PeriodWord,
+  validity: Period,
+  conditions: Conditions,
+  words: Span,
+}
+
+// The groups that follow the opening one.
+data Body { change_groups: List<ChangeGroup>, temperature_words: List<TemperatureWord> }
+
 // `at` is the position of the next word to read.
 type Reader { words: [Word], at: Size = 0, shortest_month: MonthLength = 28 }
   claim @at <= @words.size
@@ -56,123 +68,111 @@ pub fn read_draft(text: Str) -> Draft {
     result.layout == Layout.new(text) and is_read_rightly(result)
   }
 
+  claim if succeeds { has_its_changes(result) }
   claim if succeeds { has_its_temperatures(result) }
+  claim if succeeds { keeps_within_validity(result) }
+  claim if succeeds {
+    (words, days) = (result.layout.words, result.shortest_month)
+    is_shortest_month(words, result.validity, result.change_groups, result.temperature_words, days)
+      and fit_month(result.change_groups, days)
+  }
 
   // So a line on to which an RMK remark has wrapped never adds to the weather of the group above.
   claim if succeeds { has_no_rmk_in_a_group(result) }
 
   claim if succeeds { not hides_a_line_break(result.layout) }
 
-  // The shortest month is the shortest that has every day that's named, and in it, each change and
-  // each temperature is within the validity.
-  claim if succeeds {
-    days = result.shortest_month
-    has_month_of(
-      result.layout.words, result.validity, result.change_groups, result.temperature_words, days,
-    )
-      and has_all_days(
-        result.layout.words, result.validity, result.change_groups, result.temperature_words, days,
-      )
-      and fit_month(result.change_groups, days)
-      and (every one in result.forecast.temperatures {
-        falls_within(one, result.forecast.validity, days)
-      })
-      and every group in result.change_groups {
-        lies_within(group.change, result.forecast.validity, days)
-      }
-  }
-
-  // The forecast has the changes that are written, and says what they do.
-  claim if succeeds {
-    is_permutation(result.forecast.changes, as_written(result.change_groups))
-  }
-
-  claim if succeeds {
-    every time: Int {
-      all_prevail(
-        prevailing(result.forecast.opening, result.forecast.changes, time),
-        result.forecast.opening,
-        as_written(result.change_groups),
-        time,
-        31,
-      )
-    }
-  }
-
   layout = Layout.new(text)
   remarks.refuse_if_end_is_unclear(layout)
+
   var reader = Reader { words: layout.words }
-  station = reader.station()
-  validity_word = reader.period_word()
-  first_day = validity_word.start.day
-  validity = reader.period(validity_word, first_day)
-
-  opening_from = reader.at
-  opening = reader.conditions()
-  opening_words = Span { from: opening_from, to: reader.at }
-
-  // The heading, the validity and the opening conditions make one unbroken group.
-  prove opening_words.from == validity_word.at + 1
-  prove all_continue_group(layout.words, 1, opening_words.to)
-  var change_groups = List<ChangeGroup>(), temperature_words = List<TemperatureWord>()
-  while not reader.is_at_end() {
-    invariant fit_month(change_groups, reader.shortest_month)
-      and not is_in_gap(validity.end, reader.shortest_month)
-    invariant has_month_of(
-      layout.words, validity_word, change_groups, temperature_words, reader.shortest_month,
-    )
-    invariant has_all_days(
-      layout.words, validity_word, change_groups, temperature_words, reader.shortest_month,
-    )
-    invariant every group in change_groups { is_read_from(layout.words, first_day, group) }
-    invariant follow_on(layout.words, change_groups, opening_words.to, reader.at)
-    invariant every word in temperature_words { is_temperature_from(layout.words, first_day, word) }
-    invariant finds_all(layout.words, reader.at, temperature_words)
-
-    // Only a group's first word may follow an RMK remark, so none was inside a group.
-    invariant every group in change_groups {
-      all_continue_group(layout.words, group.words.from + 1, group.words.to)
-    }
-
-    if temperatures.has_keyword(reader.next_word()) {
-      temperature_words.push(reader.temperature(first_day))
-    } else {
-      change_groups.push(reader.change_group(first_day))
-    }
-  }
-
-  if reader.accept(end_sign) and reader.at < layout.words.size {
-    fail reader.expected("only remarks after the =")
-  }
+  opening = reader.opening_group()
+  body = reader.body(opening.validity_word)
+  reader.ending()
 
   // This has to wait until every day is read, since any of them can show that the month is longer.
-  for at, group in change_groups {
-    invariant every checked in change_groups[..at] {
-      lies_within(checked.change, validity, reader.shortest_month)
-    }
+  reader.refuse_if_outside(body, opening.validity)
 
-    reader.refuse_if_outside(group, validity)
-  }
-
-  for word in temperature_words {
-    if not validity.reaches(word.temperature.time, reader.shortest_month) {
-      fail reader.outside_validity(word.at)
-    }
-  }
-
-  changes = change_groups.map(group => group.change)
-  forecast =
-    Forecast.new(validity, opening, changes, temperature_words.map(word => word.temperature))
+  forecast = forecast_of(opening, body)
   Draft {
     layout,
-    station,
-    validity: validity_word,
-    opening_words,
-    change_groups,
-    temperature_words,
+    station: opening.station,
+    validity: opening.validity_word,
+    opening_words: opening.words,
+    change_groups: body.change_groups,
+    temperature_words: body.temperature_words,
     forecast,
     shortest_month: reader.shortest_month,
   }
+}
+
+fn Reader.opening_group(edit self) -> OpeningGroup {
+  proved require @at == 0
+
+  // The heading, the validity and the opening conditions make one unbroken group.
+  claim if succeeds { result.words.from == result.validity_word.at + 1 }
+  claim if succeeds { all_continue_group(@words, 1, result.words.to) }
+
+  station = @station()
+  validity_word = @period_word()
+  validity = @period(validity_word, validity_word.start.day)
+  from = @at
+  conditions = @conditions()
+  OpeningGroup { station, validity_word, validity, conditions, words: Span { from, to: @at } }
+}
+
+// Reads the changes and the temperatures, up to an = or the end of the draft.
+fn Reader.body(edit self, validity: PeriodWord) -> Body {
+  first_day = validity.start.day
+  var change_groups = List<ChangeGroup>(), temperature_words = List<TemperatureWord>()
+  while not @is_at_end() {
+    invariant fit_month(change_groups, @shortest_month)
+    invariant is_shortest_month(@words, validity, change_groups, temperature_words, @shortest_month)
+    invariant every group in change_groups { is_read_from(@words, first_day, group) }
+    invariant follow_on(@words, change_groups, old @at, @at)
+    invariant every word in temperature_words { is_temperature_from(@words, first_day, word) }
+    invariant finds_all(@words, @at, temperature_words)
+
+    // Only a group's first word may follow an RMK remark, so none was inside a group.
+    invariant every group in change_groups {
+      all_continue_group(@words, group.words.from + 1, group.words.to)
+    }
+
+    if temperatures.has_keyword(@next_word()) {
+      temperature_words.push(@temperature(first_day))
+    } else {
+      change_groups.push(@change_group(first_day))
+    }
+  }
+
+  Body { change_groups, temperature_words }
+}
+
+// Reads the final =, if there is one.
+fn Reader.ending(edit self) {
+  if @accept(end_sign) and @at < @words.size { fail @expected("only remarks after the =") }
+}
+
+// A change that's outside the validity is reported before a temperature, wherever they're written.
+fn Reader.refuse_if_outside(self, body: Body, validity: Period) {
+  for group in body.change_groups {
+    if not group.change.is_within(validity, @shortest_month) {
+      fail @outside_validity(group.period?.at else group.words.from)
+    }
+  }
+
+  for word in body.temperature_words {
+    if not word.temperature.is_within(validity, @shortest_month) { fail @outside_validity(word.at) }
+  }
+}
+
+fn forecast_of(opening: OpeningGroup, body: Body) -> Forecast {
+  Forecast.new(
+    opening.validity,
+    opening.conditions,
+    body.change_groups.map(group => group.change),
+    body.temperature_words.map(word => word.temperature),
+  )
 }
 
 // Whether this word really begins the forecast or a change, or is a temperature.
@@ -352,17 +352,6 @@ fn Reader.change_group(edit self, first_day: Day) -> ChangeGroup {
     line_number: @words[from].line_number,
     words: Span { from, to: @at },
     period,
-  }
-}
-
-fn Reader.refuse_if_outside(self, group: ChangeGroup, validity: Period) {
-  is_within = match group.change {
-    :replacement(time, _) => validity.has(time)
-    :gradual(period, _) | :spell(period, _, _) => validity.covers(period, @shortest_month)
-  }
-
-  if not is_within {
-    fail @outside_validity(group.period?.at else group.words.from)
   }
 }
 

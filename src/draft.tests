@@ -116,6 +116,11 @@ test "a temperature's day can put a change outside the validity" {
     == "2: 3022/0100 isn't within the forecast's validity"
 }
 
+test "a change outside the validity is reported before a temperature that's above it" {
+  expect complaint(heading + "TN05/3017Z\nTEMPO 3017/3022 RA")
+    == "3: 3017/3022 isn't within the forecast's validity"
+}
+
 fn conditions_of(whole: Whole) -> Conditions {
   Conditions {
     wind: whole.wind,

@@ -31,6 +31,13 @@ pub fn Change.end(self) -> Time {
 
 pub fn Change.has_passed(self, now: Time) -> Bool { @end() <= now }
 
+pub fn Change.is_within(self, validity: Period, month_length: MonthLength) -> Bool {
+  match self {
+    :replacement(at, _) => validity.has(at)
+    :gradual(period, _) | :spell(period, _, _) => validity.covers(period, month_length)
+  }
+}
+
 // Changes take effect in the order in which they end. A replacement overrides a gradual change that
 // ends as it begins.
 pub fn Change.rank(self, month_length: MonthLength = 31) -> Int {

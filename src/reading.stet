@@ -3,8 +3,9 @@
 // tested.
 import ./codes { Element }
 import ./conditions { Conditions, Elements }
-import ./draft { Draft, ChangeGroup, PeriodWord, TemperatureWord }
+import ./draft { Draft, ChangeGroup, PeriodWord, TemperatureWord, as_written }
 import ./layout { Layout, Word }
+import ./meaning { all_prevail, falls_within, lies_within, prevailing }
 import ./temperatures { stamp_of }
 import ./times { Day, Period }
 
@@ -194,34 +195,41 @@ pub spec fn names_day(words: [Word], group: ChangeGroup, day: Int) -> Bool {
 
 pub spec fn day_of(word: TemperatureWord) -> Int { stamp_of(word.temperature.word)?.day else 0 }
 
-// Whether the draft shows that its month has this many days or more.
-pub spec fn has_month_of(
-  words: [Word],
-  validity: PeriodWord,
-  change_groups: [ChangeGroup],
-  found: [TemperatureWord],
-  days: Int,
-) -> Bool {
-  days == 28
-    or has_day(validity, days)
-    or (any group in change_groups { names_day(words, group, days) })
-    or any word in found { day_of(word) == days }
-}
-
 pub spec fn names_no_day_after(words: [Word], group: ChangeGroup, days: Int) -> Bool {
   every day in days + 1..=31 { not names_day(words, group, day) }
 }
 
-// Whether a month of this many days has every day that the draft names.
-pub spec fn has_all_days(
+// Whether this is the length of the shortest month that has every day that the draft names.
+pub spec fn is_shortest_month(
   words: [Word],
   validity: PeriodWord,
   change_groups: [ChangeGroup],
   found: [TemperatureWord],
   days: Int,
 ) -> Bool {
-  validity.start.day <= days
+  is_long_enough = validity.start.day <= days
     and validity.end.day <= days
     and (every word in found { day_of(word) <= days })
     and every group in change_groups { names_no_day_after(words, group, days) }
+  can_be_no_shorter = days == 28
+    or has_day(validity, days)
+    or (any group in change_groups { names_day(words, group, days) })
+    or any word in found { day_of(word) == days }
+  is_long_enough and can_be_no_shorter
+}
+
+// Whether each change and each temperature is within the validity, in the shortest month.
+pub spec fn keeps_within_validity(draft: Draft) -> Bool {
+  (validity, days) = (draft.forecast.validity, draft.shortest_month)
+  (every group in draft.change_groups { lies_within(group.change, validity, days) })
+    and every one in draft.forecast.temperatures { falls_within(one, validity, days) }
+}
+
+// Whether the forecast has just the changes that are written, and says what they do.
+pub spec fn has_its_changes(draft: Draft) -> Bool {
+  (opening, changes) = (draft.forecast.opening, draft.forecast.changes)
+  written = as_written(draft.change_groups)
+  is_permutation(changes, written) and every time: Int {
+    all_prevail(prevailing(opening, changes, time), opening, written, time, 31)
+  }
 }
