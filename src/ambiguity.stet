@@ -6,7 +6,7 @@ import ./forecast { Change }
 import ./meaning {
   all_prevail, could_matter, crosses_folded_fm, decides, ends_at, has_set, is_fm_by, starts_at,
 }
-import ./times { MonthLength, Time, minutes_per_month }
+import ./times { MonthLength, Time, longest_month, minutes_per_month }
 
 fn is_folded_fm(change: Change, start: Time) -> Bool {
   change is :replacement(_, _) and change.has_passed(start)
@@ -27,7 +27,9 @@ pub fn refuse_if_fm_is_crossed(draft: Draft, start: Time) {
   claim every at in 0..written.size {
     if succeeds and crosses_folded_fm(written, at, start) {
       ends_at(written[at]) <= start and every time: Int {
-        every element: Element { time < start or not decides(written, at, element, time, 31) }
+        every element: Element {
+          time < start or not decides(written, at, element, time, longest_month)
+        }
       }
     }
   }
@@ -111,10 +113,10 @@ fn find_deciding_change(
 pub fn refuse_if_month_matters(draft: Draft, start: Time, opening: Conditions) {
   spec written = as_written(draft.change_groups)
   proved require fit_month(draft.change_groups, draft.shortest_month)
-  proved require all_prevail(opening, draft.forecast.opening, written, start, 31)
+  proved require all_prevail(opening, draft.forecast.opening, written, start, longest_month)
 
   // It's refused just when that line is wrong for some month that the draft could be in.
-  claim succeeds == every length in draft.shortest_month..=31 {
+  claim succeeds == every length in draft.shortest_month..=longest_month {
     all_prevail(opening, draft.forecast.opening, written, start, length)
   }
 
@@ -126,7 +128,7 @@ pub fn refuse_if_month_matters(draft: Draft, start: Time, opening: Conditions) {
     at = find_deciding_change(draft.change_groups, element, start, days) else continue
     if draft.change_groups[at].change.lasting(element) == opening.get(element) { continue }
 
-    rival = find_deciding_change(draft.change_groups, element, start, 31)
+    rival = find_deciding_change(draft.change_groups, element, start, longest_month)
       else panic("a change has set the element")
     fail Problem {
       line_number: draft.change_groups[at].line_number,

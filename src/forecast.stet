@@ -8,7 +8,7 @@ import ./meaning {
   may_precede, possible, prevailing, prevails, says_the_same, starts_at, temperatures_from, words,
 }
 import ./temperatures { Temperature }
-import ./times { MonthLength, Period, Time }
+import ./times { MonthLength, Period, Time, longest_month }
 
 pub type Change =
   | replacement(Time, Conditions)  // FM
@@ -40,7 +40,7 @@ pub fn Change.is_within(self, validity: Period, month_length: MonthLength) -> Bo
 
 // Changes take effect in the order in which they end. A replacement overrides a gradual change that
 // ends as it begins.
-pub fn Change.rank(self, month_length: MonthLength = 31) -> Int {
+pub fn Change.rank(self, month_length: MonthLength) -> Int {
   2 * times.in_month(@end(), month_length) + if self is :replacement(_, _) { 1 } else { 0 }
 }
 
@@ -86,7 +86,7 @@ pub type Forecast {
 fn order_of_effect(changes: [Change]) -> List<Int> {
   claim is_order_of_effect(result, changes)
 
-  List.filled_by(changes.size, at => at).sorted_by(at => changes[at].rank())
+  List.filled_by(changes.size, at => at).sorted_by(at => changes[at].rank(longest_month))
 }
 
 // The changes can come in any order. Of two that take effect together, the later in the list wins.
@@ -103,7 +103,13 @@ pub fn Forecast.new(
   // What prevails once they're sorted is what prevails as they're written, ties included, in a
   // month of 31 days. src/ambiguity.stet deals with shorter ones.
   claim every time: Int {
-    all_prevail(prevailing(result.opening, result.changes, time), result.opening, changes, time, 31)
+    all_prevail(
+      prevailing(result.opening, result.changes, time),
+      result.opening,
+      changes,
+      time,
+      longest_month,
+    )
   }
 
   order = order_of_effect(changes)

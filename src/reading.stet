@@ -7,7 +7,7 @@ import ./draft { Draft, ChangeGroup, PeriodWord, TemperatureWord, as_written }
 import ./layout { Layout, Word }
 import ./meaning { all_prevail, falls_within, lies_within, prevailing }
 import ./temperatures { stamp_of }
-import ./times { Day, Period }
+import ./times { Day, Period, longest_month }
 
 pub spec fn is_understood(word: Str) -> Bool {
   word == "CAVOK" or codes.element_of(word) is not none
@@ -196,7 +196,7 @@ pub spec fn names_day(words: [Word], group: ChangeGroup, day: Int) -> Bool {
 pub spec fn day_of(word: TemperatureWord) -> Int { stamp_of(word.temperature.word)?.day else 0 }
 
 pub spec fn names_no_day_after(words: [Word], group: ChangeGroup, days: Int) -> Bool {
-  every day in days + 1..=31 { not names_day(words, group, day) }
+  every day in days + 1..=longest_month { not names_day(words, group, day) }
 }
 
 // Whether this is the length of the shortest month that has every day that the draft names.
@@ -230,6 +230,6 @@ pub spec fn has_its_changes(draft: Draft) -> Bool {
   (opening, changes) = (draft.forecast.opening, draft.forecast.changes)
   written = as_written(draft.change_groups)
   is_permutation(changes, written) and every time: Int {
-    all_prevail(prevailing(opening, changes, time), opening, written, time, 31)
+    all_prevail(prevailing(opening, changes, time), opening, written, time, longest_month)
   }
 }

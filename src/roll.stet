@@ -11,13 +11,13 @@ import ./meaning {
 import ./remark_spec { are_warning_lines, has_no_rmk_in_a_group, hides_a_line_break }
 import ./remarks
 import ./starts { Hours, Start, stands_for }
-import ./times { Stamp, Time, minutes_per_month }
+import ./times { Stamp, Time, longest_month, minutes_per_month }
 
 // `warning_lines` has the number of each line of `text` whose remark gets a warning.
 pub data Rolled { text: Text, summary: Text, warning_lines: List<Int> }
 
 spec fn suits_every_month(opening: Conditions, draft: Draft, start: Int) -> Bool {
-  every days in draft.shortest_month..=31 {
+  every days in draft.shortest_month..=longest_month {
     all_prevail(opening, draft.forecast.opening, as_written(draft.change_groups), start, days)
   }
 }

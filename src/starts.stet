@@ -1,6 +1,6 @@
 // The two ways to give a new start, and the day and hour that each comes to.
 import ./draft { Draft, Problem }
-import ./times { Stamp, Time, minutes_per_day, real_minutes }
+import ./times { Stamp, Time, longest_month, minutes_per_day, real_minutes }
 
 pub type Hours = Int where 0 <= it <= 999
 
@@ -19,7 +19,7 @@ pub fn parse(text: Str) -> Start? {
 // that the draft could be in.
 spec fn is_hours_on(draft: Draft, hours: Int, stamp: Stamp) -> Bool {
   from = draft.validity.start
-  stamp.hour < 24 and every days in draft.shortest_month..=31 {
+  stamp.hour < 24 and every days in draft.shortest_month..=longest_month {
     stamp.day <= days
       and real_minutes(stamp, from.day, days) == real_minutes(from, from.day, days) + hours * 60
   }
@@ -64,7 +64,7 @@ fn stamp_after(draft: Draft, hours: Hours) -> Stamp {
   if time >= draft.forecast.validity.end { fail outside_validity(draft, "+{hours}") }
 
   days = draft.shortest_month
-  if days < 31 and time >= days * minutes_per_day {
+  if days < longest_month and time >= days * minutes_per_day {
     fail Problem {
       line_number: draft.layout.words[draft.validity.at].line_number,
       message: "the new start, +{hours}, depends on whether the month has more than {days} days;"

@@ -4,11 +4,14 @@
 // one leaves a gap that nothing falls in. The month's length only matters to two ends that are on
 // either side of that gap (`in_month`), and to hours that are counted across it (src/starts.stet).
 
-pub const minutes_per_day = 24 * 60
-pub const minutes_per_month = 31 * minutes_per_day
+// In days. Times are laid out for a month this long, so it's the one that leaves no gap.
+pub const longest_month = 31
 
-pub type Day = Int where 1 <= it <= 31
-pub type MonthLength = Int where 28 <= it <= 31
+pub const minutes_per_day = 24 * 60
+pub const minutes_per_month = longest_month * minutes_per_day
+
+pub type Day = Int where 1 <= it <= longest_month
+pub type MonthLength = Int where 28 <= it <= longest_month
 type Hour = Int where 0 <= it <= 24
 type Minute = Int where 0 <= it <= 59
 
@@ -29,7 +32,7 @@ pub fn Stamp.time(self, first_day: Day) -> Time {
 
 // Midnight is hour 00 of the day that it begins.
 pub fn stamp_at(time: Time) -> Stamp {
-  Stamp { day: time / minutes_per_day % 31 + 1, hour: time / 60 % 24, minute: time % 60 }
+  Stamp { day: time / minutes_per_day % longest_month + 1, hour: time / 60 % 24, minute: time % 60 }
 }
 
 // Writes DDHH.
@@ -94,6 +97,9 @@ pub proof fn rolling_keeps_times_apart(first_day: Day, start: Stamp, later: Stam
   claim later.time(start.day) - start.time(start.day)
     == later.time(first_day) - start.time(first_day)
 }
+
+// From here on, the real calendar's 31 days are written out, so that a slip in `longest_month`
+// can't alter the calendar that it's checked against.
 
 pub spec fn real_minutes(stamp: Stamp, first_day: Day, month_length: Int) -> Int {
   days = if stamp.day >= first_day { stamp.day } else { month_length + stamp.day }

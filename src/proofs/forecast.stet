@@ -7,7 +7,7 @@ spec fn is_order_of_effect(order: [Int], written: [Change]) -> Bool {
     and (every at in order { 0 <= at < written.size })
     and (every at in 0..written.size { order.count_of(at) == 1 })
     and every j in 0..order.size {
-      every i in 0..j { is_overridden_by(written, order[i], order[j], 31) }
+      every i in 0..j { is_overridden_by(written, order[i], order[j], longest_month) }
     }
 }
 
@@ -46,7 +46,7 @@ proof fn sorting_keeps_an_element(
   time: Int,
 ) {
   require is_order_of_effect(order, written), is_gathered(sorted, written, order)
-  claim prevails(prevailing(opening, sorted, time), element, opening, written, time, 31)
+  claim prevails(prevailing(opening, sorted, time), element, opening, written, time, longest_month)
 
   the_last_to_set_prevails(opening, sorted, element, time)
 }
@@ -61,13 +61,18 @@ proof fn sorting_keeps_what_prevails(
   claim is_permutation(sorted, written)
   claim every time: Int {
     every element: Element {
-      prevails(prevailing(opening, sorted, time), element, opening, written, time, 31)
+      prevails(prevailing(opening, sorted, time), element, opening, written, time, longest_month)
     }
   } by {
     sorting_keeps_an_element(opening, written, order, sorted, element, time)
   }
 
-  keeps_ties_by_indexes(sorted, written, order, (one, other) => one.rank() < other.rank())
+  keeps_ties_by_indexes(
+    sorted,
+    written,
+    order,
+    (one, other) => one.rank(longest_month) < other.rank(longest_month),
+  )
 }
 
 proof fn moving_keeps_the_weather(
