@@ -8,6 +8,8 @@ import ./meaning {
 }
 import ./times { MonthLength, Time, longest_month, minutes_per_month }
 
+data FoldedFm { time: Time, line_number: Int }
+
 fn is_folded_fm(change: Change, start: Time) -> Bool {
   change is :replacement(_, _) and change.has_passed(start)
 }
@@ -41,15 +43,19 @@ pub fn refuse_if_fm_is_crossed(draft: Draft, start: Time) {
 
   prove written.has(last_fm)
 
-  // The line and time of the latest FM that's folded in, among the changes below the current one.
-  var fm_line = 0, fm_time = 0
+  // The latest FM that's folded in, if there's one below the current change.
+  var fm_below: FoldedFm? = none
   for at, group in reverse draft.change_groups {
     invariant every below in at..written.size {
-      if is_fm_by(written[below], start) { starts_at(written[below]) <= fm_time }
+      if is_fm_by(written[below], start) {
+        fm_below is some(fm) and starts_at(written[below]) <= fm.time
+      }
     }
 
-    invariant fm_time == 0 or any below in at..written.size {
-      is_fm_by(written[below], start) and starts_at(written[below]) == fm_time
+    invariant if fm_below is some(fm) {
+      any below in at..written.size {
+        is_fm_by(written[below], start) and starts_at(written[below]) == fm.time
+      }
     }
 
     invariant every below in at..written.size {
@@ -57,19 +63,20 @@ pub fn refuse_if_fm_is_crossed(draft: Draft, start: Time) {
     }
 
     change = group.change
-    matters_after = if change is :spell(_, _, _) { start } else { last_fm.end() }
-    if change.start() < fm_time and change.end() > matters_after {
-      fail Problem {
-        line_number: group.line_number,
-        message: "this period runs across the FM on line {fm_line}; remove it if the FM ends it,"
-          + " or else move it below the FM",
-      }
+    if fm_below is some(fm) and change.start() < fm.time {
+      matters_after = if change is :spell(_, _, _) { start } else { last_fm.end() }
+      if change.end() > matters_after { fail crossing_problem(group, fm) }
+    } else if is_folded_fm(change, start) {
+      fm_below = FoldedFm { time: change.start(), line_number: group.line_number }
     }
+  }
+}
 
-    if is_folded_fm(change, start) and change.start() >= fm_time {
-      fm_line = group.line_number
-      fm_time = change.start()
-    }
+fn crossing_problem(group: ChangeGroup, fm: FoldedFm) -> Problem {
+  Problem {
+    line_number: group.line_number,
+    message: "this period runs across the FM on line {fm.line_number}; remove it if the FM ends it,"
+      + " or else move it below the FM",
   }
 }
 
