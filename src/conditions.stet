@@ -4,7 +4,7 @@ import ./reading { gives, is_understood, joined, named }
 
 // The whole of the weather, with each element in the forecaster's own words. `weather` is NSW if
 // there's none, and `cloud` or `shear` is empty if the forecaster didn't give it.
-pub data Conditions { wind: Text, visibility: Text, weather: Text, cloud: Text, shear: Text = "" }
+pub data Conditions { wind: Text, visibility: Text, weather: Text, cloud: Text, shear: Text }
 
 // The elements that a change names. It leaves the others as they are.
 pub data Elements {

@@ -29,7 +29,7 @@ test "every kind of change is read, across a month's end" {
     == :gradual(Period { start: hour(30, 20), end: hour(30, 22) }, Elements { wind: "30015KT" })
   rain = Elements { visibility: "4000", weather: "RA BR" }
   expect spell == :spell(Period { start: hour(30, 23), end: hour(32, 2) }, "PROB30 TEMPO", rain)
-  calm = Conditions { wind: "VRB02KT", visibility: "9999", weather: "NSW", cloud: "NSC" }
+  calm = Conditions { wind: "VRB02KT", visibility: "9999", weather: "NSW", cloud: "NSC", shear: "" }
   expect replacement == :replacement(hour(32, 6) + 30, calm)
 }
 

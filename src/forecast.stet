@@ -94,7 +94,7 @@ pub fn Forecast.new(
   validity: Period,
   take opening: Conditions,
   changes: [Change],
-  take temperatures: List<Temperature> = [],
+  take temperatures: List<Temperature>,
 ) -> Forecast {
   claim result.validity == validity and result.opening == old opening
   claim is_permutation(result.changes, changes)

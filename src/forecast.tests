@@ -1,32 +1,50 @@
-const fair = Conditions { wind: "24010KT", visibility: "9999", weather: "NSW", cloud: "SCT030" }
-const foggy = Conditions { wind: "00000KT", visibility: "0200", weather: "FG", cloud: "VV001" }
+const fair = Conditions {
+  wind: "24010KT",
+  visibility: "9999",
+  weather: "NSW",
+  cloud: "SCT030",
+  shear: "",
+}
+
+const foggy = Conditions {
+  wind: "00000KT",
+  visibility: "0200",
+  weather: "FG",
+  cloud: "VV001",
+  shear: "",
+}
+
 const gale = Elements { wind: "30035KT" }
 const breeze = Elements { wind: "18012KT" }
 const storm = Elements { visibility: "2000", weather: "TSRA" }
 
 fn span(start: Time, end: Time) -> Period { Period { start, end } }
 
+fn forecast_from(start: Time, opening: Conditions, changes: [Change]) -> Forecast {
+  Forecast.new(span(start, 24), opening, changes, temperatures: [])
+}
+
 fn roll(changes: [Change], start: Time) -> Forecast {
-  Forecast.new(span(0, 24), fair, changes).rolled(start)
+  forecast_from(0, fair, changes).rolled(start)
 }
 
 test "a replacement is folded in from its own time on" {
   change = Change.replacement(6, foggy)
-  expect roll([change], 5) == Forecast.new(span(5, 24), fair, [change])
-  expect roll([change], 6) == Forecast.new(span(6, 24), foggy, [])
+  expect roll([change], 5) == forecast_from(5, fair, [change])
+  expect roll([change], 6) == forecast_from(6, foggy, [])
 }
 
 test "a gradual change is kept until it's complete" {
   change = Change.gradual(span(6, 9), gale)
-  expect roll([change], 6) == Forecast.new(span(6, 24), fair, [change])
-  expect roll([change], 8) == Forecast.new(span(8, 24), fair, [:gradual(span(8, 9), gale)])
-  expect roll([change], 9) == Forecast.new(span(9, 24), Conditions { ..fair, wind: "30035KT" }, [])
+  expect roll([change], 6) == forecast_from(6, fair, [change])
+  expect roll([change], 8) == forecast_from(8, fair, [:gradual(span(8, 9), gale)])
+  expect roll([change], 9) == forecast_from(9, Conditions { ..fair, wind: "30035KT" }, [])
 }
 
 test "a spell is clipped and then dropped, and never prevails" {
   change = Change.spell(span(6, 9), "TEMPO", storm)
-  expect roll([change], 8) == Forecast.new(span(8, 24), fair, [:spell(span(8, 9), "TEMPO", storm)])
-  expect roll([change], 9) == Forecast.new(span(9, 24), fair, [])
+  expect roll([change], 8) == forecast_from(8, fair, [:spell(span(8, 9), "TEMPO", storm)])
+  expect roll([change], 9) == forecast_from(9, fair, [])
 }
 
 test "changes take effect by their times, and not as they're listed" {
