@@ -225,7 +225,12 @@ fn lines_in_doubt(rolled_text: Str, doubts: [Bool]) -> List<Int> {
 // Expects the roll to be refused just when the draft is ambiguous, and otherwise to be faithful.
 fn check_roll(calendar: Calendar, text: Str, step: Step) {
   start = calendar.start_text(step)
-  months = months_of("{text}\nFM{start}", calendar.first_day())
+
+  // A day that's typed as the new start is taken on trust, so it too rules out the months that lack
+  // it.
+  start_day = calendar.stamp(step).day
+  months = months_of(text, calendar.first_day()).filter(month => month.length >= start_day)
+
   is_crossed = could_cutting_matter(read_groups(months[0], text), months[0].minutes(start))
   needs_month = does_month_matter(text, months, start)
   rolled = roll_text(text, :at(calendar.stamp(step))) catch Problem(problem) {
