@@ -26,6 +26,8 @@ pub type Layout { mark: Text, lines: List<Line>, pub readonly words: List<Word> 
 // that come before it, and so is also the position of the next word, if there is one.
 pub data Remark { text: Str, line_number: Int, words_before: Size }
 
+pub type Remarks { lines: [Line], lines_seen: Size }
+
 // The new text of each of a layout's words. An empty one is removed.
 pub type Wording { texts: List<Text> }
 
@@ -83,10 +85,6 @@ spec fn are_in_place(lines: [Line], word_count: Int) -> Bool {
   lines[0].words.from == 0
     and last.words.to == word_count
     and every at in 1..lines.size { lines[at].words.from == lines[at - 1].words.to }
-}
-
-spec fn is_from(line: Line, remark: Remark) -> Bool {
-  remark.text == line.remark() and remark.words_before == line.words.to
 }
 
 // Whether there's an RMK remark between the word at this position and the one before it.
@@ -170,28 +168,34 @@ fn Line.remark(self) -> Str {
   @tail[@tail.skip(0, blank)..]
 }
 
-pub fn Layout.remarks(self) -> List<Remark> {
-  // There's one for each line that has a remark, in the lines' order.
-  claim result.map(remark => remark.line_number - 1)
-    == range_list(0, @lines.size).filter(at => @lines[at].remark() != "")
-  claim result.size == @lines.count(line => line.remark() != "")
-  claim every line in @lines {
-    line.remark() == "" or any remark in result { is_from(line, remark) }
-  }
+// Gives the remarks in order. In a large draft, that's quicker than making a list of them.
+pub fn Layout.remarks(self) -> Remarks { Remarks { lines: @lines, lines_seen: 0 } }
 
-  claim every remark in result {
-    @lines.get(remark.line_number - 1) is some(line) and is_from(line, remark)
-  }
+// There's one for each line that's still to come and has a remark.
+pub spec fn Remarks.remaining(self) -> [Remark] {
+  range_list(@lines_seen, @lines.size).filter(at => @lines[at].remark() != "").map(at => {
+    Remark { text: @lines[at].remark(), line_number: at + 1, words_before: @lines[at].words.to }
+  })
+}
 
-  var remarks = List<Remark>()
-  for at, line in @lines {
-    text = line.remark()
-    if not text.is_empty() {
-      remarks.push(Remark { text, line_number: at + 1, words_before: line.words.to })
+pub Remarks is Iterator {
+  fn next(edit self) -> Remark? {
+    claim match result {
+      some(remark) => (old self).remaining() == [remark] + @remaining()
+      none => (old self).remaining() == []
     }
-  }
 
-  remarks
+    while @lines_seen < @lines.size {
+      line = @lines[@lines_seen]
+      @lines_seen += 1
+      text = line.remark()
+      if not text.is_empty() {
+        return Remark { text, line_number: @lines_seen, words_before: line.words.to }
+      }
+    }
+
+    none
+  }
 }
 
 // A roll may move the remarks, but has to leave these as they were.

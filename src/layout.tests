@@ -19,7 +19,7 @@ test "a remark runs to the end of its line" {
 }
 
 test "a remark has its line, and the number of words before it" {
-  expect Layout.new("# top\nA B\r\n\nC RMK end").remarks() == [
+  expect Layout.new("# top\nA B\r\n\nC RMK end").remarks().list() == [
     Remark { text: "# top", line_number: 1, words_before: 0 },
     Remark { text: "RMK end", line_number: 4, words_before: 3 },
   ]

@@ -19,7 +19,7 @@ pub spec fn has_hidden_break(remark: Str) -> Bool {
 }
 
 pub spec fn hides_a_line_break(layout: Layout) -> Bool {
-  any remark in layout.remarks() { has_hidden_break(remark.text) }
+  any remark in layout.remarks().remaining() { has_hidden_break(remark.text) }
 }
 
 // Whether the roll drops a temperature among the words from one position up to another.
@@ -50,7 +50,7 @@ pub spec fn should_get_warning(draft: Draft, start: Int, at: Int) -> Bool {
 
 // Whether these are the lines, in the rolled draft, of just the remarks that should get a warning.
 pub spec fn are_warning_lines(lines: [Int], before: Draft, after: Draft, start: Int) -> Bool {
-  (was, now) = (before.layout.remarks(), after.layout.remarks())
+  (was, now) = (before.layout.remarks().remaining(), after.layout.remarks().remaining())
   warned = range_list(0, was.size)
     .filter(index => should_get_warning(before, start, was[index].words_before))
   was.size == now.size and lines == warned.map(index => now[index].line_number)

@@ -16,9 +16,8 @@ pub fn refuse_if_end_is_unclear(layout: Layout) {
     })
 
   // A hidden line break can cause any other mistake, so it's reported first, wherever it is.
-  remarks = layout.remarks()
-  for remark in remarks { refuse_if_line_break_is_hidden(remark) }
-  for remark in remarks { refuse_if_group_goes_on(remark, layout.words) }
+  for remark in layout.remarks() { refuse_if_line_break_is_hidden(remark) }
+  for remark in layout.remarks() { refuse_if_group_goes_on(remark, layout.words) }
 }
 
 // An editor may show one of these as a line break, though it ends no line.
@@ -89,7 +88,7 @@ fn gets_warning(remark: Remark, roll: Roll) -> Bool {
 // Returns the lines of the rolled draft whose remarks get a warning.
 pub fn warning_lines(before: Draft, after: Draft, start: Time) -> List<Int> {
   proved require is_in_written_order(before)
-  proved require after.layout.remarks().size == before.layout.remarks().size
+  proved require after.layout.remark_texts().size == before.layout.remark_texts().size
   proved require after.forecast.opening
     == prevailing(before.forecast.opening, before.forecast.changes, start)
 
@@ -103,10 +102,10 @@ pub fn warning_lines(before: Draft, after: Draft, start: Time) -> List<Int> {
   }
 
   // The roll keeps every remark in its order, so each has the same index in both drafts.
-  (was, now) = (before.layout.remarks(), after.layout.remarks())
+  new_lines = after.layout.remarks().map(remark => remark.line_number)
   var lines = List<Int>()
-  for index, remark in was {
-    if gets_warning(remark, roll) { lines.push(now[index].line_number) }
+  for index, is_warned in before.layout.remarks().map(remark => gets_warning(remark, roll)) {
+    if is_warned { lines.push(new_lines[index]) }
   }
 
   lines
