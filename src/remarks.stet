@@ -49,22 +49,26 @@ fn refuse_if_group_goes_on(remark: Remark, words: [Word]) {
   }
 }
 
-// Nobody can tell what a remark is about, so it goes with the last change that begins before it, or
-// else with the opening conditions. The changes are in their written order, so this is a binary
-// search. A scan for each remark would take too long in a large draft.
-fn last_change_before(remark: Remark, change_groups: [ChangeGroup]) -> read ChangeGroup? {
-  change_groups[
-    ..change_groups.partition_point(group => group.words.from < remark.words_before)
-  ].last()
+// A roll of a draft, with what's worked out once for all of its remarks. Both lists are in their
+// written order, so that each remark needs only a binary search of them, and not a scan.
+type Roll {
+  draft: read Draft,
+  start: Time,
+  rewrites_opening: Bool,
+  first_words: List<Size>,         // the position at which each change begins
+  dropped: List<TemperatureWord>,  // the temperatures that have passed
 }
-
-// A roll of a draft, with what's worked out once for all of its remarks.
-type Roll { draft: read Draft, start: Time, rewrites_opening: Bool, dropped: List<TemperatureWord> }
   claim is_in_written_order(@draft)
   claim @rewrites_opening
     == (prevailing(@draft.forecast.opening, @draft.forecast.changes, @start)
       != @draft.forecast.opening)
+  claim @first_words == @draft.change_groups.map(group => group.words.from)
   claim @dropped == @draft.temperature_words.filter(word => word.temperature.time < @start)
+
+fn Roll.last_change_before(self, remark: Remark) -> read ChangeGroup? {
+  changes_begun = @first_words.partition_point(at => at < remark.words_before)
+  @draft.change_groups[..changes_begun].last()
+}
 
 // If any dropped temperature is between the word at `from` and the remark, the last one before the
 // remark is. So a binary search for that one is enough.
@@ -73,12 +77,14 @@ fn Roll.drops_temperature_between(self, from: Size, remark: Remark) -> Bool {
   last is some(word) and word.at >= from
 }
 
+// Nobody can tell what a remark is about, so it goes with the last change that begins before it, or
+// else with the opening conditions. One that's above the heading goes with nothing.
 fn gets_warning(remark: Remark, roll: Roll) -> Bool {
   claim result == should_get_warning(roll.draft, roll.start, remark.words_before)
 
   is_above_heading = remark.words_before == 0
   if is_above_heading { return false }
-  match last_change_before(remark, roll.draft.change_groups) {
+  match roll.last_change_before(remark) {
     some(group) => group.change.has_passed(roll.start)
       or roll.drops_temperature_between(group.words.from, remark)
     none => roll.rewrites_opening or roll.drops_temperature_between(0, remark)
@@ -98,6 +104,7 @@ pub fn warning_lines(before: Draft, after: Draft, start: Time) -> List<Int> {
     draft: before,
     start,
     rewrites_opening: after.forecast.opening != before.forecast.opening,
+    first_words: before.change_groups.map(group => group.words.from),
     dropped: before.temperature_words.filter(word => word.temperature.has_passed(start)),
   }
 
