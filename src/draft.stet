@@ -6,9 +6,9 @@ import ./forecast { Change, Forecast }
 import ./layout { Layout, Span, Word, end_sign }
 import ./meaning { ends_at, falls_within, lies_within }
 import ./reading {
-  day_of, finds_all, follow_on, has_its_changes, has_its_temperatures, is_kind_from, is_read_from,
-  is_read_rightly, is_shortest_month, is_temperature_from, keeps_within_validity, names_day,
-  names_no_day_after, spell_out, spell_out_whole,
+  day_of, finds_all, follow_on, has_its_changes, has_its_temperatures, is_kind_from, is_period_from,
+  is_read_from, is_read_rightly, is_shortest_month, is_temperature_from, keeps_within_validity,
+  names_day, names_no_day_after, spell_out, spell_out_whole,
 }
 import ./remark_spec { has_no_rmk_in_a_group, hides_a_line_break }
 import ./remarks
@@ -107,11 +107,22 @@ pub fn read_draft(text: Str) -> Draft {
 }
 
 fn Reader.opening_group(edit self) -> OpeningGroup {
-  proved require @at == 0
+  proved require @at == 0 and @shortest_month == 28
+
+  claim @words == old @words
+  claim if succeeds {
+    (word, from) = (result.validity_word, result.words.from)
+    is_period_from(@words, word, word.start.day, result.validity)
+      and from == word.at + 1
+      and result.words.to == @at
+      and spell_out_whole(@words, from, @at, result.conditions)
+      and is_shortest_month(@words, word, [], [], @shortest_month)
+  }
 
   // The heading, the validity and the opening conditions make one unbroken group.
-  claim if succeeds { result.words.from == result.validity_word.at + 1 }
-  claim if succeeds { all_continue_group(@words, 1, result.words.to) }
+  claim if succeeds {
+    all_continue_group(@words, 1, @at) and finds_all(@words, @at, [])
+  }
 
   station = @station()
   validity_word = @period_word()
@@ -121,31 +132,43 @@ fn Reader.opening_group(edit self) -> OpeningGroup {
   OpeningGroup { station, validity_word, validity, conditions, words: Span { from, to: @at } }
 }
 
-// Reads the changes and the temperatures, up to an = or the end of the draft.
-fn Reader.body(edit self, validity: PeriodWord) -> Body {
+// Whether `body` says just what the words do, from the one at `from` up to the next to read.
+spec fn Reader.has_read(self, body: Body, from: Int, validity: PeriodWord) -> Bool {
+  (change_groups, found) = (body.change_groups, body.temperature_words)
   first_day = validity.start.day
-  var change_groups = List<ChangeGroup>(), temperature_words = List<TemperatureWord>()
-  while not @is_at_end() {
-    invariant fit_month(change_groups, @shortest_month)
-    invariant is_shortest_month(@words, validity, change_groups, temperature_words, @shortest_month)
-    invariant every group in change_groups { is_read_from(@words, first_day, group) }
-    invariant follow_on(@words, change_groups, old @at, @at)
-    invariant every word in temperature_words { is_temperature_from(@words, first_day, word) }
-    invariant finds_all(@words, @at, temperature_words)
-
-    // Only a group's first word may follow an RMK remark, so none was inside a group.
-    invariant every group in change_groups {
+  follow_on(@words, change_groups, from, @at)
+    and (every group in change_groups { is_read_from(@words, first_day, group) })
+    and finds_all(@words, @at, found)
+    and (every word in found { is_temperature_from(@words, first_day, word) })
+    and is_shortest_month(@words, validity, change_groups, found, @shortest_month)
+    and fit_month(change_groups, @shortest_month)
+    // Only a group's first word may follow an RMK remark, so this shows that none is inside a
+    // group.
+    and every group in change_groups {
       all_continue_group(@words, group.words.from + 1, group.words.to)
     }
+}
+
+// Reads the changes and the temperatures, up to an = or the end of the draft.
+fn Reader.body(edit self, validity: PeriodWord) -> Body {
+  proved require is_shortest_month(@words, validity, [], [], @shortest_month)
+  proved require finds_all(@words, @at, [])
+
+  claim @words == old @words
+  claim if succeeds { @is_at_end() and @has_read(result, old @at, validity) }
+
+  var body = Body { change_groups: [], temperature_words: [] }
+  while not @is_at_end() {
+    invariant @has_read(body, old @at, validity)
 
     if temperatures.has_keyword(@next_word()) {
-      temperature_words.push(@temperature(first_day))
+      body.temperature_words.push(@temperature(validity.start.day))
     } else {
-      change_groups.push(@change_group(first_day))
+      body.change_groups.push(@change_group(validity.start.day))
     }
   }
 
-  Body { change_groups, temperature_words }
+  body
 }
 
 // Reads the final =, if there is one.
@@ -155,6 +178,15 @@ fn Reader.ending(edit self) {
 
 // A change that's outside the validity is reported before a temperature, wherever they're written.
 fn Reader.refuse_if_outside(self, body: Body, validity: Period) {
+  spec days = @shortest_month
+  proved require fit_month(body.change_groups, days) and not is_in_gap(validity.end, days)
+  proved require every word in body.temperature_words { not is_in_gap(word.temperature.time, days) }
+
+  claim if succeeds {
+    (every group in body.change_groups { lies_within(group.change, validity, days) })
+      and every word in body.temperature_words { falls_within(word.temperature, validity, days) }
+  }
+
   for group in body.change_groups {
     if not group.change.is_within(validity, @shortest_month) {
       fail @outside_validity(group.period?.at else group.words.from)

@@ -186,6 +186,10 @@ pub Remarks is Iterator {
     }
 
     while @lines_seen < @lines.size {
+      invariant @lines == old @lines and @remaining() == (old self).remaining()
+
+      prove range_list(@lines_seen, @lines.size)
+        == [@lines_seen] + range_list(@lines_seen + 1, @lines.size)
       line = @lines[@lines_seen]
       @lines_seen += 1
       text = line.remark()
@@ -199,7 +203,13 @@ pub Remarks is Iterator {
 }
 
 // A roll may move the remarks, but has to leave these as they were.
-pub fn Layout.remark_texts(self) -> List<Str> { @remarks().map(remark => remark.text) }
+pub fn Layout.remark_texts(self) -> List<Str> {
+  claim result == @remarks().remaining().map(remark => remark.text)
+  claim every line in @lines { line.remark() == "" or result.has(line.remark()) }
+  claim result.size == @lines.count(line => line.remark() != "")
+
+  @remarks().map(remark => remark.text)
+}
 
 pub fn Layout.wording(self) -> Wording { Wording { texts: @words.map(word => word.text) } }
 

@@ -94,7 +94,7 @@ fn gets_warning(remark: Remark, roll: Roll) -> Bool {
 // Returns the lines of the rolled draft whose remarks get a warning.
 pub fn warning_lines(before: Draft, after: Draft, start: Time) -> List<Int> {
   proved require is_in_written_order(before)
-  proved require after.layout.remark_texts().size == before.layout.remark_texts().size
+  proved require after.layout.remarks().remaining().size == before.layout.remarks().remaining().size
   proved require after.forecast.opening
     == prevailing(before.forecast.opening, before.forecast.changes, start)
 
@@ -109,10 +109,22 @@ pub fn warning_lines(before: Draft, after: Draft, start: Time) -> List<Int> {
   }
 
   // The roll keeps every remark in its order, so each has the same index in both drafts.
+  is_warned = before.layout.remarks().map(remark => gets_warning(remark, roll))
   new_lines = after.layout.remarks().map(remark => remark.line_number)
+  spec was = before.layout.remarks().remaining()
+  spec now = after.layout.remarks().remaining()
+
   var lines = List<Int>()
-  for index, is_warned in before.layout.remarks().map(remark => gets_warning(remark, roll)) {
-    if is_warned { lines.push(new_lines[index]) }
+  for index, line in new_lines {
+    invariant lines
+      == range_list(0, index)
+        .filter(at => should_get_warning(before, start, was[at].words_before))
+        .map(at => now[at].line_number)
+
+    prove line == now[index].line_number
+    prove is_warned[index] == should_get_warning(before, start, was[index].words_before)
+    prove range_list(0, index + 1) == range_list(0, index) + [index]
+    if is_warned[index] { lines.push(line) }
   }
 
   lines
