@@ -123,7 +123,6 @@ pub fn warning_lines(before: Draft, after: Draft, start: Time) -> List<Int> {
 
     prove line == now[index].line_number
     prove is_warned[index] == should_get_warning(before, start, was[index].words_before)
-    prove range_list(0, index + 1) == range_list(0, index) + [index]
     if is_warned[index] { lines.push(line) }
   }
 
