@@ -190,8 +190,9 @@ fn Written.add(edit self, text: Str, remarks: Str) {
   for remark in remarks.lines() { @remarks.push(remark) }
 }
 
-fn Written.line_number(self) -> Int {
-  1 + @text.count("\r") + @text.count("\n") - @text.count("\r\n")
+// Returns the number of the line on which the text ends.
+pub fn last_line_number(text: Str) -> Int {
+  1 + text.count("\r") + text.count("\n") - text.count("\r\n")
 }
 
 // Adds a group, or the rest of one that has begun. An underscore stands for the space inside a word
@@ -207,7 +208,9 @@ fn Written.add_group(edit self, words: Str, gaps: [Gap], has_begun: Bool, moves_
       @add("\n{word}", "")
     } else {
       @add(gap.text + word, gap.remark)
-      if is_stray { @strays.push(Stray { line_number: @line_number(), word }) }
+      if is_stray {
+        @strays.push(Stray { line_number: last_line_number(@text), word })
+      }
     }
   }
 
