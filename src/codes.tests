@@ -1,3 +1,5 @@
+import ./slips { alphabet, form_of, slips_of }
+
 test "winds" {
   word =
     each("24010KT", "00000KT", "VRB02MPS", "30015G25KT", "270105G120KT", "180P99KT", "09020KMH")
@@ -87,8 +89,6 @@ const known_forms = all_forms()
 const phenomena =
   "BC BL BR DR DS DU DZ FC FG FU FZ GR GS HZ IC MI PL PO PR PY RA SA SG SH SN SQ SS TS UP VA"
 
-const alphabet = "ABCDEFGHIJKLMNOPQRSTUVWXYZ0123456789+-/ #="
-
 fn expected_element(word: Str) -> Element? {
   for prefix in ["", "-", "+", "VC"] {
     codes = word.strip_prefix(prefix) else continue
@@ -97,21 +97,13 @@ fn expected_element(word: Str) -> Element? {
     if not codes.is_empty() and is_listed { return :weather }
   }
 
-  known_forms.get(word.bytes.map(byte => if byte.is_digit() { '0' } else { byte }).utf8_lossy())
+  known_forms.get(form_of(word))
 }
 
 test "a word that's a slip away from a good one is taken for what it now is, or for nothing" {
   for word in known_forms.keys() + ["-SHRA", "+TSRAGR", "VCFG"] {
-    for at in 0..=word.size {
-      (before, rest, after) = (word[..at], word[at..], word[min(at + 1, word.size)..])
-      var slips: List<Text> = ["{before}{after}"]
-      for char in alphabet.chars {
-        slips.extend(["{before}{char}{after}", "{before}{char}{rest}"])
-      }
-
-      for slip in slips {
-        expect (slip, element_of(slip)) == (slip, expected_element(slip))
-      }
+    for slip in slips_of(word) {
+      expect (slip, element_of(slip)) == (slip, expected_element(slip))
     }
   }
 }
