@@ -2,6 +2,15 @@
 # Runs the built program, $PROGRAM, on real files. It starts in an empty folder.
 set -eu
 
+# expect_exit CODE ARGS... runs the program, and fails unless it exits with CODE.
+expect_exit() {
+  wanted=$1
+  shift
+  code=0
+  "$PROGRAM" "$@" || code=$?
+  test "$code" = "$wanted"
+}
+
 # README.md's example, through a link, on a file that isn't for everyone to read.
 cat > egll.taf <<'END'
 # Night shift: the front is slower than the models have it.
@@ -31,29 +40,21 @@ test -L link
 test "$(ls -l egll.taf | cut -c1-10)" = "-rw-r-----"
 
 # A draft can't be rolled back.
-code=0
-"$PROGRAM" egll.taf 3020 2> error || code=$?
-test "$code" = 1
+expect_exit 1 egll.taf 3020 2> error
 grep -qF "egll.taf:2: the new start, 3020, isn't within the validity 0100/0124" error
 diff expected egll.taf
 
 # If the summary can't be printed, the caller is told that the draft was rolled even so.
-code=0
-"$PROGRAM" egll.taf 0101 > /dev/full 2> error || code=$?
+expect_exit 3 egll.taf 0101 > /dev/full 2> error
 grep -qF "0101/0124" egll.taf
-test "$code" = 3
 grep -qF "the draft was rolled, but its summary was lost" error
 
 # A dry run that can't be printed gives no warning, but a saved roll does, even with no summary.
 printf 'EGLL 1506/1612 24010KT CAVOK RMK fine\nFM151000 30030KT 0200 FG\n' > fine
 cp fine fog
-code=0
-"$PROGRAM" --dry-run fog +6 > /dev/full 2> error || code=$?
-test "$code" = 2
+expect_exit 2 --dry-run fog +6 > /dev/full 2> error
 test "$(grep -cF "$advice" error)" = 0
-code=0
-"$PROGRAM" fog +6 > /dev/full 2> error || code=$?
-test "$code" = 3
+expect_exit 3 fog +6 > /dev/full 2> error
 grep -qxF "rollforward: fog:1: $advice" error
 
 # A warning that can't be printed doesn't fail the roll.
@@ -88,9 +89,7 @@ awk 'BEGIN {
   print "TSRA"
 }' > large
 cp large expected
-code=0
-"$PROGRAM" large 0100 2> error || code=$?
-test "$code" = 1
+expect_exit 1 large 0100 2> error
 grep -qF 'large:300002: "TSRA" goes on below an RMK remark' error
 cmp expected large
 
