@@ -26,7 +26,7 @@ test "the forecaster isn't asked to end a period at half past" {
   expect rolled("{top}{fm}{period}", "1515") == "LHR 1515/1524 30015KT 4000 NSC\n"
 }
 
-test "such a period is no obstacle when both readings agree" {
+test "a period that runs across an FM is no obstacle when both readings agree" {
   kind = each("TEMPO", "BECMG")
   expect rolled(across_fm(kind), "1511")
     == "LHR 1511/1524 24010KT CAVOK\n{kind} 1511/1514 4000 RA\nFM151200 30015KT CAVOK\n"

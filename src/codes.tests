@@ -1,30 +1,30 @@
 import ./slips { alphabet, form_of, slips_of }
 
-test "winds" {
+test "each form of wind is recognized" {
   word =
     each("24010KT", "00000KT", "VRB02MPS", "30015G25KT", "270105G120KT", "180P99KT", "09020KMH")
   expect element_of(word) == :wind
 }
 
-test "visibilities" {
+test "each form of visibility is recognized" {
   word = each("9999", "0050", "3SM", "10SM", "P6SM", "1/2SM", "1/16SM", "M1/4SM", "1 1/2SM")
   expect element_of(word) == :visibility
 }
 
-test "weather" {
+test "each form of weather is recognized" {
   expect element_of(each("BR", "-SHRA", "+TSRAGR", "VCSH", "FZFG", "TS", "NSW")) == :weather
 }
 
-test "cloud" {
+test "each form of cloud is recognized" {
   word = each("FEW005", "SCT030TCU", "BKN015CB", "OVC100", "VV001", "VV///", "NSC", "SKC")
   expect element_of(word) == :cloud
 }
 
-test "wind shear" {
+test "each form of wind shear is recognized" {
   expect element_of(each("WS020/27045KT", "WS005/VRB15G25MPS", "WS100/180P99KMH")) == :shear
 }
 
-test "a near miss is nothing" {
+test "a word that nearly fits a form describes no element" {
   word = each(
     "",
     "KT",

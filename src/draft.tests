@@ -38,7 +38,7 @@ test "the heading needs only an airport and a validity" {
   expect read_draft("{start} 3018/0124 24010KT CAVOK").station == "LHR"
 }
 
-test "a mistake in the heading" {
+test "a mistake in the heading is named, with its line" {
   expect complaint("") == "1: expected an airport such as EGLL, but found the end of the draft"
   expect complaint("TAF 3018/0124") == `1: expected an airport such as EGLL, but found "3018/0124"`
   expect complaint("EGLL\n3018-0124")
@@ -72,7 +72,7 @@ table BadChange | text: Str                                        | message: St
   second_draft  | "= TAF EGKK"                                     | `expected only remarks after the =, but found "TAF"`
 }
 
-test "a mistake in a change" {
+test "a mistake in a change or a temperature is named, with its line" {
   bad = each(BadChange.all)
   expect complaint(heading + bad.text) == "2: {bad.message}"
 }

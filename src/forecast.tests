@@ -54,7 +54,7 @@ test "changes take effect by their times, and not as they're listed" {
     == "30035KT"
 }
 
-test "ties" {
+test "of changes that end together, a replacement wins, or else the one that's listed last" {
   expect roll([:replacement(6, foggy), :gradual(span(4, 6), gale)], 6).opening == foggy
   expect roll([:gradual(span(5, 6), gale), :gradual(span(4, 6), breeze)], 6).opening.wind
     == "18012KT"

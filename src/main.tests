@@ -211,7 +211,7 @@ test "a draft whose new opening line depends on the month is left as it was" wit
   expect_refusal(text, ["0100"], message)
 }
 
-test "a file that's missing or isn't text" with scenarios {
+test "a file that's missing or isn't text exits with 2, and isn't written" with scenarios {
   flag = each("", "--dry-run ")
   with_draft(() => {
     stderr = "rollforward: \"other\": no such file or folder\n"

@@ -288,7 +288,7 @@ test "every remaining hour has the same weather as before, unless the draft is a
 }
 
 // Generated drafts seldom have three changes that touch or tie, so this tries them all.
-test "so does every draft of three changes around a month's last midnight" {
+test "every draft of three changes around a month's last midnight rolls as the model says" {
   calendar = Calendar { month_length: 30, days_left: 0, is_long: false }
   changes = [
     "FM302300", "FM010000", "FM010030", "FM010100",
@@ -306,7 +306,7 @@ test "so does every draft of three changes around a month's last midnight" {
   }
 }
 
-test "and every draft of two changes there, with a temperature after each" {
+test "two changes with temperatures around a month's last midnight roll as the model says" {
   calendar = Calendar { month_length: 30, days_left: 0, is_long: false }
   (step, upper_time, lower_time) = (each(5..=7), each("3023", "0100", "0106"), each("0100", "3106"))
   changes = ["FM010000", "BECMG 3023/3024", "BECMG 3023/0100", "TEMPO 3023/0101"]

@@ -56,7 +56,7 @@ test "an RMK remark may come before a word only if that begins a group" {
   }
 }
 
-test "a wrapped line gets the same advice if it isn't weather, or is below the =" {
+test "a word that goes on below an RMK is refused even if it isn't weather, or is below the =" {
   word = each("THUNDER", "PROBABLY", "FM", "FM1600", "TEMPORARY", "TX14", "TSRA", "=")
   sign = each("", "=")
   text = "LHR 1506/1524 24010KT CAVOK{sign} RMK RISK\n{word} LATER"
@@ -130,13 +130,13 @@ test "the first line break that a remark hides is reported, ahead of any other m
   }
 }
 
-test "such a character outside a remark is part of a word that isn't understood" {
+test "a hidden line break outside a remark is part of a word that isn't understood" {
   word = "{each("RMK", "BR")}{each(HiddenBreak.all).text}#"
   message = "\"{word}\" isn't wind, visibility, weather or cloud; a remark begins with RMK or #"
   expect rolled(taf_opening + word, "1512") fails Problem { line_number: 2, message }
 }
 
-test "any other character in a remark is kept" {
+test "a remark keeps every character that can't be taken for a line break" {
   var remark = "RMK Ålesund\tradar… 5\u{a0}km"
   for code in 0..=0x10ffff {
     if code is 0x0a..=0x0d | 0x85 | 0x2028 | 0x2029 { continue }
@@ -176,7 +176,7 @@ test "a remark inside a change that's folded in gets a warning, at its new line"
   expect roll_text(result.text, :hours_on(1)).warning_lines == []
 }
 
-test "a dropped temperature counts, even past one that's kept and the final =" {
+test "a remark after a dropped temperature gets a warning, even past a kept one and the final =" {
   text = """
     TAF LEMD 150500Z 1506/1612 VRB03KT CAVOK
       PROB40 1603/1609 2000 BCFG
@@ -189,7 +189,7 @@ test "a dropped temperature counts, even past one that's kept and the final =" {
   expect result.text == text.replace("1506/", "1512/").replace("  TNM02/1507Z\n", "")
 }
 
-test "a dropped temperature only counts between a remark and what it goes with" {
+test "a dropped temperature only gives a warning if it's between a remark and what it goes with" {
   expect warned("{opening_line} # a\nTN02/1507Z # b\nTEMPO 1510/1516 RA # c\nTX09/1508Z") == [2]
   expect warned("{opening_line} TN02/1512Z # still to come") == []
 }
@@ -199,12 +199,12 @@ test "a remark in the heading goes with the opening conditions, and one above it
   expect warned("{mark}RMK above\nTAF # inside\n{opening_line} # after\n{fog}") == [2, 3]
 }
 
-test "a change begins with its first word" {
+test "a remark after a change's first word goes with that change" {
   expect warned("{opening_line} # a\nPROB30 # b\nTEMPO 1507/1509 BR\nPROB40 # c\n1510/1516 RA")
     == [2]
 }
 
-test "opening conditions that a change leaves as they were aren't rewritten" {
+test "a remark on opening conditions that a change leaves as they were gets no warning" {
   change = each("FM151000 24010KT SCT030 9999", "BECMG 1508/1512 24010KT")
   expect warned("{opening_line} RMK a\n{change} RMK b") == [2]
 }

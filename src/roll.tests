@@ -11,7 +11,7 @@ const outlook = """
     PROB30 0118/0124 0800 FG=
   """
 
-test "a roll across a month's end" {
+test "a roll across a month's end folds, drops and clips, and its summary counts each" {
   result = roll_text(outlook, :at(stamp("0100")))
   expect result.summary == "EGLL 0100/0124: 1 change folded in, 1 spell dropped, 2 periods clipped"
   expect result.text == """
@@ -38,7 +38,7 @@ test "an FM at half past is folded in only by the next hour" {
 
 expect rolled(outlook, "3018") == outlook
 
-test "the month may have any length" {
+test "a roll crosses the end of a month of any length" {
   day = each(28..=31)
   expect rolled(
     "LHR {day}18/0106 24010KT CAVOK TEMPO {day}20/{day}24 RA INTER {day}22/0102 SN",
