@@ -1,7 +1,7 @@
 // Refuses a roll that would settle something that the draft leaves open.
 import ./codes { Element }
 import ./conditions { Conditions }
-import ./draft { Draft, ChangeGroup, Problem, as_written, fit_month }
+import ./draft { ChangeGroup, Draft, Problem, as_written, fit_month }
 import ./forecast { Change }
 import ./meaning {
   all_prevail, could_matter, crosses_folded_fm, decides, ends_at, has_set, is_fm_by, starts_at,
@@ -137,11 +137,11 @@ pub fn refuse_if_month_matters(draft: Draft, start: Time, opening: Conditions) {
 
     rival = find_deciding_change(draft.change_groups, element, start, longest_month)
       else panic("a change has set the element")
+    rival_line = draft.change_groups[rival].line_number
     fail Problem {
       line_number: draft.change_groups[at].line_number,
-      message: "whether this {element.label} or the one on line {draft.change_groups[rival].line_number}"
-        + " prevails depends on the month; end this change at 0100 if it has {days} days,"
-        + " or else at {days + 1}00",
+      message: "whether this {element.label} or the one on line {rival_line} prevails depends on"
+        + " the month; end this change at 0100 if it has {days} days, or else at {days + 1}00",
     }
   }
 }

@@ -26,6 +26,7 @@ pub type Layout { mark: Text, lines: List<Line>, pub readonly words: List<Word> 
 // that come before it, and so is also the position of the next word, if there is one.
 pub data Remark { text: Str, line_number: Int, words_before: Size }
 
+// A walk through a layout's remarks.
 pub type Remarks { lines: [Line], lines_seen: Size }
 
 // The new text of each of a layout's words. An empty one is removed.

@@ -3,7 +3,7 @@
 // tested.
 import ./codes { Element }
 import ./conditions { Conditions, Elements }
-import ./draft { Draft, ChangeGroup, PeriodWord, TemperatureWord, as_written }
+import ./draft { ChangeGroup, Draft, PeriodWord, TemperatureWord, as_written }
 import ./layout { Layout, Word }
 import ./meaning { all_prevail, falls_within, lies_within, prevailing }
 import ./temperatures { stamp_of }

@@ -1,6 +1,6 @@
 // What the rules for remarks ask. The claims on src/remarks.stet are stated in these terms, which
 // call none of its code.
-import ./draft { Draft, ChangeGroup }
+import ./draft { ChangeGroup, Draft }
 import ./layout { Layout }
 import ./meaning { ends_at, prevailing }
 

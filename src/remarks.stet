@@ -1,9 +1,9 @@
 // The rules for remarks: which of them get a draft refused, and which get a warning after a roll.
-import ./draft { Draft, ChangeGroup, Problem, TemperatureWord, continues_group }
+import ./draft { ChangeGroup, Draft, Problem, TemperatureWord, continues_group }
 import ./layout { Layout, Remark, Word }
 import ./meaning { prevailing }
 import ./reading { is_in_written_order }
-import ./remark_spec { are_warning_lines, should_get_warning, has_hidden_break, hides_a_line_break }
+import ./remark_spec { are_warning_lines, has_hidden_break, hides_a_line_break, should_get_warning }
 import ./times { Time }
 
 // A remark ends with its line. This refuses a draft in which one seems to end sooner, or may have
