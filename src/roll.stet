@@ -111,6 +111,10 @@ pub proof fn hours_roll_as_if_typed(text: Str, hours: Hours, stamp: Stamp) {
       and roll_text(text, :at(stamp)) returns typed {
     counted == typed
   }
+
+  // Both forms of start come to this one stamp, and the rest of a roll depends only on that.
+  prove Start.hours_on(hours).stamp_in(read_draft(text)) == stamp
+    and Start.at(stamp).stamp_in(read_draft(text)) == stamp
 }
 
 // Returns none unless the text reads back as this forecast, with these remarks.
